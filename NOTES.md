@@ -1,0 +1,20 @@
+# Notes
+
+## Open questions
+- **Does a sample that's 100% finer than 1 mm span the 2 mm cutoff?** Its value at 2 mm can only be
+  100%, but the spec refuses measurements that don't span the cutoffs, so it's refused. The same
+  goes for 0% at a size above the clay cutoff. Adding the row for the cutoff gets it accepted.
+- **Is a table of plain minimums and maximums enough?** Not for the USDA triangle, where sand and
+  loamy sand have sloping edges, so a bound may also be a sum such as `silt + 1.5 * clay < 15`. The
+  rough ranges that textbooks print overlap each other, and a table of those is refused.
+
+## Rules that must always hold
+1. Every valid sample gets exactly one class, and its shares are within that class's bounds.
+2. A sample on a boundary or a corner always gets the class that the tie rule gives, however its
+   numbers were written and whatever order its rows are in.
+3. Sand, silt and clay come from interpolating on a logarithmic size scale, with gravel left out.
+4. The three shares that I'm shown total exactly 100%.
+5. Rounding never changes the class: if I look up the printed shares in the table, I find the
+   printed class.
+6. A sample whose measurements contradict each other, or don't span the cutoffs, is refused with a
+   reason, and no other sample is affected.
