@@ -1,0 +1,30 @@
+// A point in the texture triangle.
+import big { Integer }
+
+pub type Part = Integer where not it.negative
+
+// Parts of sand, silt and clay. Only their proportions matter. A share is a part's fraction of the
+// total, so the three shares make exactly 100%, and none of them has been rounded.
+pub data Mix { sand: Part, silt: Part, clay: Part }
+  where not (sand.is_zero() and silt.is_zero() and clay.is_zero())
+
+pub fn Mix.of(sand: Size, silt: Size, clay: Size) -> Mix {
+  Mix { sand: Integer.from_int(sand), silt: Integer.from_int(silt), clay: Integer.from_int(clay) }
+}
+
+pub fn Mix.total(self) -> Integer {
+  claim result.value() == @sand.value() + @silt.value() + @clay.value()
+  claim result.value() > 0
+
+  @sand.add(@silt).add(@clay)
+}
+
+// The same proportions, with the smallest parts that give them.
+pub fn Mix.reduced(self) -> Mix {
+  common = @sand.magnitude.gcd(@silt.magnitude).gcd(@clay.magnitude).to_integer()
+  Mix { sand: divide(@sand, common), silt: divide(@silt, common), clay: divide(@clay, common) }
+}
+
+fn divide(part: Part, common: Integer) -> Part {
+  part.div_rounded(common, :down) else panic("some part isn't zero")
+}
