@@ -1,6 +1,9 @@
 // Short ways to write test data.
+import scan
+import ./conditions
 import ./curves { Curve, Measurement }
 import ./numbers { Number }
+import ./regions { Region }
 
 // Reads a diameter and the percentage finer than it, as in "0.002:15".
 pub fn measurement(text: Str) -> Measurement {
@@ -9,3 +12,15 @@ pub fn measurement(text: Str) -> Measurement {
 }
 
 pub fn curve(text: Str) -> Curve { Curve.of(text.words().map(word => measurement(word))) }
+
+// Reads rows such as "heavy: clay >= 40".
+pub fn rows(lines: [Str]) -> List<Region> {
+  var regions = List<Region>()
+  for at, line in lines {
+    (class, some(text)) = line.cut(':') else panic("a row has a colon")
+    var scanner = scan.new(text)
+    regions.push(Region { class, line: at + 1, bounds: conditions.read_bounds(edit scanner) })
+  }
+
+  regions
+}

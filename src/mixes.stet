@@ -25,6 +25,6 @@ pub fn Mix.reduced(self) -> Mix {
   Mix { sand: divide(@sand, common), silt: divide(@silt, common), clay: divide(@clay, common) }
 }
 
-fn divide(part: Part, common: Integer) -> Part {
-  part.div_rounded(common, :down) else panic("some part isn't zero")
+pub fn divide(part: Part, common: Integer) -> Part {
+  part.div_rounded(common, :down) else panic("a common divisor isn't zero")
 }

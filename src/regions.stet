@@ -65,3 +65,8 @@ pub proof fn only_the_shares_matter(regions: [Region], a: Mix, b: Mix) {
     prove weighted_sum(bound, a) * total_b == weighted_sum(bound, b) * total_a
   }
 }
+
+pub fn class_at(regions: [Region], mix: Mix) -> Text? {
+  at = try find_region(regions, mix)
+  regions[at].class
+}
