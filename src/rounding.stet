@@ -112,3 +112,10 @@ fn Shares.percent(self, part: Part) -> Text {
   top = mixes.divide(part.mul_int(100), common)
   if common == total { "{top}" } else { "{top}/{mixes.divide(total, common)}" }
 }
+
+pub Shares is Shown {
+  fn text(self) -> Text {
+    [sand, silt, clay] = @texts()
+    "sand {sand}, silt {silt}, clay {clay}"
+  }
+}
