@@ -4,6 +4,12 @@ import ./conditions
 import ./curves { Curve, Measurement }
 import ./numbers { Number }
 import ./regions { Region }
+import ./schemes { Scheme }
+
+const usda_bytes: [u8] = embed "../usda.txt"
+
+pub fn usda_text() -> Text { usda_bytes.utf8() else panic("usda.txt is UTF-8") }
+pub fn usda() -> Scheme { schemes.read(usda_text()) }
 
 // Reads a diameter and the percentage finer than it, as in "0.002:15".
 pub fn measurement(text: Str) -> Measurement {
