@@ -1,0 +1,46 @@
+import ./helpers { measurement }
+
+const header = "sample,diameter_mm,percent_finer\n"
+
+fn file_problem(text: Str) -> Text {
+  _ = read(text) catch e { return e.message }
+  "none"
+}
+
+fn row_problem(rows: Str) -> Text {
+  bad_row = read(header + rows)[0].first_bad_row else return "none"
+  "{bad_row}"
+}
+
+test "rows are grouped by sample, wherever they are" {
+  expect read(header + "B,2,100\nA,2,90\n B ,0.05, 40 %\n") == [
+    Sample { name: "B", measurements: [measurement("2:100"), measurement("0.05:40")] },
+    Sample { name: "A", measurements: [measurement("2:90")] },
+  ]
+}
+
+test "a spreadsheet's export is read" {
+  text =
+    "\u{feff}Percent_Finer,lab, Sample ,diameter_mm,,\r\n,,,,,\r\n5,x,\"pit 1, top\",2E-03,,\r\n"
+  expect read(text) == [Sample { name: "pit 1, top", measurements: [measurement("0.002:5")] }]
+}
+
+test "a sample keeps its first bad row" {
+  expect row_problem("A,2,100\nA,0,5\nA,x,5\n") == "line 3: a diameter of 0 mm isn't above 0"
+  expect row_problem("A,2,100.01") == "line 2: 100.01% isn't from 0 to 100"
+  expect row_problem("A,2,-1") == "line 2: -1% isn't from 0 to 100"
+  expect row_problem("A,2,") == "line 2: percent_finer is blank"
+  expect row_problem("A,<0.002,5") == "line 2: diameter_mm '<0.002' isn't a number"
+}
+
+test "a row that can't be pinned on a sample spoils the file" {
+  expect file_problem(header + "A,2,100\n,0.05,40\n") == "line 3: the sample has no name"
+  expect file_problem(header + "A,0,05,40\n").starts_with("line 2: ")
+}
+
+test "the three columns are required, but samples aren't" {
+  expect file_problem("") == "the first row has no column called sample"
+  expect file_problem("sample,diameter_um,percent_finer")
+    == "the first row has no column called diameter_mm"
+  expect read(header).is_empty()
+}
