@@ -67,6 +67,9 @@ pub proof fn only_the_shares_matter(regions: [Region], a: Mix, b: Mix) {
 }
 
 pub fn class_at(regions: [Region], mix: Mix) -> Text? {
+  claim (result is none) == (find_region(regions, mix) is none)
+  claim if find_region(regions, mix) is some(first) { result == regions[first].class }
+
   at = try find_region(regions, mix)
   regions[at].class
 }

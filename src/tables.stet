@@ -73,6 +73,11 @@ pub fn Table.classify(self, mix: Mix, decimals: Decimals) -> Texture {
   claim regions.class_at(@regions, mix) == result.class
   claim regions.class_at(@regions, result.shares.mix) == result.class
 
+  // Nobody is told a class whose bounds the soil is outside.
+  claim any region in @regions {
+    region.class == result.class and regions.is_inside(region, mix)
+  }
+
   class = regions.class_at(@regions, mix) else panic("a checked table has no gap")
   Texture { class, shares: rounding.round(mix, @regions, decimals) }
 }
