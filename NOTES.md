@@ -18,3 +18,17 @@
    printed class.
 6. A sample whose measurements contradict each other, or don't span the cutoffs, is refused with a
    reason, and no other sample is affected.
+
+## Other rules
+- Samples are printed in the order of their first rows. Names are trimmed, and their case matters.
+- A diameter may be repeated within a sample only with the same percentage.
+- One bad row refuses its whole sample, and only the first reason is given.
+- A row with no sample name or the wrong number of cells stops the run before any output, since it
+  can't be pinned on one sample. Blank rows are skipped.
+- Headings may be in any case and order. A percentage may end in `%`. Decimal commas aren't read.
+- A line of the class table that no soil can meet is refused, as a likely typing mistake.
+- Of two roundings that are as close, the one that rounds clay up wins, and then silt.
+- If no rounding of up to 50 places keeps the class, the shares are printed as fractions, such as
+  `100/3`. That takes a table with a corner that decimals can't express.
+- In the output, a control character becomes U+FFFD, and a cell that a spreadsheet would run as a
+  formula gets a `'` before it.
