@@ -64,11 +64,7 @@ fn roundings(mix: Mix, whole: Integer) -> List<Mix> {
     invariant every found in candidates { is_rounding(found.mix, mix, whole.value()) }
 
     for silt in silts {
-      invariant every found in candidates { is_rounding(found.mix, mix, whole.value()) }
-
       for clay in clays {
-        invariant every found in candidates { is_rounding(found.mix, mix, whole.value()) }
-
         if sand.count.add(silt.count).add(clay.count).compare(whole) != 0 { continue }
         rounded = Mix { sand: sand.count, silt: silt.count, clay: clay.count }
         candidates.push(Candidate {
