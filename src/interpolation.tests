@@ -56,7 +56,25 @@ table Sieve | microns: Int {
 
 type Whole = Int where 1 <= it <= 100
 
-test "matches a model in floats" (readings: List<(Sieve, Whole)>, first: Whole, last: Whole) {
+// Any three cutoffs from 1 to 4750, in microns. They may all be between the same two sieves.
+type Microns = Int where 1 <= it <= 4750
+data Sizes { clay: Microns, silt: Microns, sand: Microns } where clay < silt < sand
+
+fn millimeters(size: Microns) -> Diameter { Number.read("{size}e-3") }
+
+test "matches a model in floats, at the USDA's cutoffs or any others" (
+  readings: List<(Sieve, Whole)>,
+  first: Whole,
+  last: Whole,
+  others: Sizes,
+) {
+  chosen = each(Sizes { clay: 2, silt: 50, sand: 2000 }, others)
+  cutoffs = Cutoffs {
+    clay: millimeters(chosen.clay),
+    silt: millimeters(chosen.silt),
+    sand: millimeters(chosen.sand),
+  }
+
   var sizes = readings.map(reading => reading.0.microns) + [1, 4750]
   sizes.sort()
   sizes.dedup()
@@ -67,8 +85,10 @@ test "matches a model in floats" (readings: List<(Sieve, Whole)>, first: Whole, 
     points.push((F64(size), F64(percents[at])))
   }
 
-  mix = usda_mix(text)
-  [clay, silt, sand] = [2.0, 50.0, 2000.0].map(cutoff => model_finer(points, cutoff)) else return
+  mix = mix_of(curve(text), cutoffs).reduced()
+  clay = model_finer(points, F64(chosen.clay))
+  silt = model_finer(points, F64(chosen.silt))
+  sand = model_finer(points, F64(chosen.sand))
   for (part, expected) in [(mix.clay, clay), (mix.silt, silt - clay), (mix.sand, sand - silt)] {
     share = part.divide_to_float(mix.total()) else panic("a share is at most 1")
     expect (share - expected / sand).abs() < 1e-12

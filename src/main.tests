@@ -30,6 +30,39 @@ test "samples come from a file or from standard input" with scenarios {
   })
 }
 
+test "the cutoffs and the classes are the ones in the user's scheme" with scenarios {
+  with_tool(() => {
+    write_file(
+      "own.txt",
+      "cutoff sand: 1\ncutoff clay: 0.004\ncutoff silt: 0.063\n"
+        + "class heavy: clay >= 30\nclass light: clay < 30\n",
+    )
+
+    // A was measured at the USDA's cutoffs too. C spans only the user's, and 0.063 mm is halfway
+    // between two of its measurements. D is all gravel only by the user's.
+    rows = "A,0.002,10\nA,0.004,24\nA,0.05,40\nA,0.063,60\nA,1,80\nA,2,100\n"
+      + "B,0.005,10\nB,2,100\n"
+      + "C,0.004,10\nC,0.021,20\nC,0.189,60\nC,1,100\n"
+      + "D,0.002,0\nD,1,0\nD,2,100\n"
+    expect run_command("-s own.txt", input: input_header + rows).stdout
+      == output_header
+        + "A,25.0,45.0,30.0,heavy,\n"
+        + "B,,,,,no measurement at or below the 0.004 mm cutoff\n"
+        + "C,60.0,30.0,10.0,light,\n"
+        + "D,,,,,all gravel: nothing is finer than 1 mm\n"
+  })
+}
+
+test "on an edge that two classes include, the first in the user's scheme wins" with scenarios {
+  with_tool(() => {
+    cutoffs = "cutoff clay: 0.002\ncutoff silt: 0.05\ncutoff sand: 2\n"
+    write_file("one.txt", cutoffs + "class coarse: sand >= 40\nclass fine: sand <= 40\n")
+    write_file("other.txt", cutoffs + "class fine: sand <= 40\nclass coarse: sand >= 40\n")
+    expect run_command("-s one.txt in.csv").stdout == output_header + "A,40.0,42.7,17.3,coarse,\n"
+    expect run_command("-s other.txt in.csv").stdout == output_header + "A,40.0,42.7,17.3,fine,\n"
+  })
+}
+
 test "each refusal has its reason, and the other samples are still classified" with scenarios {
   with_tool(() => {
     rows = "B,0.002,9\nB,0.05,8\nB,2,99\nC,0.002,9\nC,1,100\nD,0.002,0\nD,2,0\n"
