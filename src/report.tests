@@ -100,3 +100,53 @@ test "the closest and the furthest diameters that can be written" {
   expect report_of(["A,{below},0", "A,{above},60", "A,0.05,60", "A,2,75"])
     .ends_with("A,20.0,39.9,40.1,clay,\n")
 }
+
+table Name | written: Str {
+  upper    | "A"
+  lower    | "a"
+  longer   | "A1"
+  other    | "B"
+}
+
+// Some rows of one sample, and what becomes of a sample that has no others. Two of these for the
+// same sample may complete or contradict each other.
+table Rows     | cells: Str                | outcome: Str {
+  loam         | "0.002,17 0.05,60 2,100"  | "loam,"
+  clay         | "0.001,50 0.02,70 4,100"  | "clay,"
+  hydrometer   | "0.001,10 0.02,40"        | "no measurement at or above the 0.05 mm cutoff"
+  sieves       | "0.063,75 2,100"          | "no measurement at or below the 0.002 mm cutoff"
+  falling      | "0.002,9 2,8"             | "9% finer than 0.002 mm contradicts 8% finer than 2 mm"
+  gravel       | "0.002,0 2,0"             | "all gravel: nothing is finer than 2 mm"
+  unreadable   | "0.002,17 0.05,n/a 2,100" | "line 3: percent_finer 'n/a' isn't a number"
+  out_of_range | "0.002,17 2,100 4,101"    | "line 4: 101% isn't from 0 to 100"
+}
+
+fn Rows.named(self, name: Name) -> List<Text> {
+  @cells.words().map(cells => "{name.written},{cells}")
+}
+
+test "a sample on its own gets a class or a reason" {
+  rows = each(Rows.all)
+  expect report_of(rows.named(:upper)).ends_with(",{rows.outcome}\n")
+}
+
+type Batch = List<(Name, Rows)> where it.size <= 8
+
+test "each sample gets the row that it would on its own, in the order of first rows" (
+  batch: Batch,
+  seed: u64,
+) {
+  var rows = batch.flat_map(((name, some_rows)) => some_rows.named(name)), rng = random.new(seed)
+  rng.shuffle(edit rows)
+  var names = List<Text>()
+  for row in rows { names.push_unique(row.cut(',').0) }
+
+  var expected = "sample,sand,silt,clay,class,refusal\n"
+  for name in names {
+    // The other samples' rows are left blank, so that a bad row keeps its line number.
+    alone: List<Text> = rows.map(row => if row.cut(',').0 == name { row } else { ",," })
+    expected.add("{report_of(alone).lines()[1]}\n")
+  }
+
+  expect report_of(rows) == expected
+}

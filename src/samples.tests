@@ -19,6 +19,12 @@ test "rows are grouped by sample, wherever they are" {
   ]
 }
 
+test "names are trimmed, but their case and their inner spaces matter" {
+  batch =
+    read(header + "A,2,1\na,2,2\n\u{a0}A\t,2,3\npit 1,2,4\npit1,2,5\npit  1,2,6\n1,2,7\n01,2,8\n")
+  expect batch.map(sample => sample.name).join("|") == "A|a|pit 1|pit1|pit  1|1|01"
+}
+
 test "a spreadsheet's export is read" {
   text =
     "\u{feff}Percent_Finer,lab, Sample ,diameter_mm,,\r\n,,,,,\r\n5,x,\"pit 1, top\",2E-03,,\r\n"
