@@ -26,14 +26,44 @@ spec fn is_next_to(count: Int, top: Int, bottom: Int) -> Bool {
   -bottom < count * bottom - top < bottom
 }
 
+// 100%, in units of the last place.
+spec fn hundred_percent(decimals: Int) -> Int { 100 * big.power(10, decimals) }
+
+// How far the three shares have moved in all, in units that only depend on `mix` and `whole`.
+spec fn error_of(rounded: Mix, mix: Mix, whole: Int) -> Int {
+  total = mix.sand.value() + mix.silt.value() + mix.clay.value()
+  (rounded.sand.value() * total - mix.sand.value() * whole).abs()
+    + (rounded.silt.value() * total - mix.silt.value() * whole).abs()
+    + (rounded.clay.value() * total - mix.clay.value() * whole).abs()
+}
+
 // Uses more decimals than were asked for only if every rounding would change the class. That may
 // go on for ever at a corner such as a third of each, which is then shown as it is.
 pub fn round(mix: Mix, regions: [Region], fewest_decimals: Decimals) -> Shares {
   claim class_at(regions, result.mix) == class_at(regions, mix)
   claim if result.decimals is some(decimals) {
-    decimals >= fewest_decimals and is_rounding(result.mix, mix, 100 * big.power(10, decimals))
+    decimals >= fewest_decimals and is_rounding(result.mix, mix, hundred_percent(decimals))
   } else {
     result.mix == mix
+  }
+
+  // With fewer decimals, every rounding would change the class.
+  claim every fewer in fewest_decimals..(result.decimals else (max_decimals + 1)) {
+    every other: Mix {
+      if is_rounding(other, mix, hundred_percent(fewer)) {
+        class_at(regions, other) != class_at(regions, mix)
+      }
+    }
+  }
+
+  // Of the roundings that keep the class, none is closer.
+  claim if result.decimals is some(decimals) {
+    whole = hundred_percent(decimals)
+    every other: Mix {
+      if is_rounding(other, mix, whole) and class_at(regions, other) == class_at(regions, mix) {
+        error_of(result.mix, mix, whole) <= error_of(other, mix, whole)
+      }
+    }
   }
 
   class = class_at(regions, mix)
@@ -49,22 +79,65 @@ pub fn round(mix: Mix, regions: [Region], fewest_decimals: Decimals) -> Shares {
 
 data Candidate { mix: Mix, error: Integer }
 
+spec fn are_roundings(candidates: [Candidate], mix: Mix, whole: Int) -> Bool {
+  every found in candidates {
+    is_rounding(found.mix, mix, whole) and found.error.value() == error_of(found.mix, mix, whole)
+  }
+}
+
+// Whether each choice of three counts that totals `whole` is among the candidates.
+spec fn has_each_choice(
+  candidates: [Candidate],
+  sands: [Neighbor],
+  silts: [Neighbor],
+  clays: [Neighbor],
+  whole: Int,
+) -> Bool {
+  every choice: Mix {
+    if has_count(sands, choice.sand)
+        and has_count(silts, choice.silt)
+        and has_count(clays, choice.clay)
+        and choice.sand.value() + choice.silt.value() + choice.clay.value() == whole {
+      any found in candidates { found.mix == choice }
+    }
+  }
+}
+
 // The ways to round each share up or down so that they total `whole`, with the closest first. Of
 // two that are as close, the one that rounds the finer particles up comes first.
 fn roundings(mix: Mix, whole: Integer) -> List<Mix> {
   require whole.sign() > 0
   claim every rounded in result { is_rounding(rounded, mix, whole.value()) }
+  claim every other: Mix {
+    if is_rounding(other, mix, whole.value()) { result.has(other) }
+  }
+
+  claim every later, rounded in result {
+    every earlier in 0..later {
+      error_of(result[earlier], mix, whole.value()) <= error_of(rounded, mix, whole.value())
+    }
+  }
 
   total = mix.total()
   sands = neighbors(mix.sand.mul(whole), total)
   silts = neighbors(mix.silt.mul(whole), total)
   clays = neighbors(mix.clay.mul(whole), total)
   var candidates = List<Candidate>()
-  for sand in sands {
-    invariant every found in candidates { is_rounding(found.mix, mix, whole.value()) }
+  for sand_at, sand in sands {
+    invariant are_roundings(candidates, mix, whole.value())
+    invariant has_each_choice(candidates, sands[..sand_at], silts, clays, whole.value())
 
-    for silt in silts {
-      for clay in clays {
+    for silt_at, silt in silts {
+      invariant are_roundings(candidates, mix, whole.value())
+      invariant has_each_choice(candidates, sands[..sand_at], silts, clays, whole.value())
+      invariant has_each_choice(candidates, [sand], silts[..silt_at], clays, whole.value())
+
+      for clay_at, clay in clays {
+        invariant are_roundings(candidates, mix, whole.value())
+        invariant has_each_choice(candidates, sands[..sand_at], silts, clays, whole.value())
+        invariant has_each_choice(candidates, [sand], silts[..silt_at], clays, whole.value())
+        invariant has_each_choice(candidates, [sand], [silt], clays[..clay_at], whole.value())
+
         if sand.count.add(silt.count).add(clay.count).compare(whole) != 0 { continue }
         rounded = Mix { sand: sand.count, silt: silt.count, clay: clay.count }
         candidates.push(Candidate {
@@ -81,17 +154,41 @@ fn roundings(mix: Mix, whole: Integer) -> List<Mix> {
 
 data Neighbor { count: Part, error: Integer }
 
+spec fn has_count(choices: [Neighbor], count: Part) -> Bool {
+  any neighbor in choices { neighbor.count == count }
+}
+
 // The whole numbers on each side of top / bottom, or just that if it's whole.
 fn neighbors(top: Integer, bottom: Integer) -> List<Neighbor> {
   require bottom.sign() > 0
   claim every neighbor in result {
     is_next_to(neighbor.count.value(), top.value(), bottom.value())
+      and neighbor.error.value() == (neighbor.count.value() * bottom.value() - top.value()).abs()
+  }
+
+  claim every count: Part {
+    if is_next_to(count.value(), top.value(), bottom.value()) { has_count(result, count) }
   }
 
   division = top.div_rem_floor(bottom) else panic("the divisor is positive")
   down = Neighbor { count: division.quotient, error: division.remainder }
+  prove every count: Part {
+    if is_next_to(count.value(), top.value(), bottom.value()) {
+      count == down.count or (down.error.value() > 0 and count.value() == down.count.value() + 1)
+    }
+  } by {
+    count.equals_by_value(down.count)
+    prove down.count.value() <= count.value() <= down.count.value() + 1
+  }
+
   if down.error.is_zero() { return [down] }
   up = Neighbor { count: down.count.add_int(1), error: bottom.sub(down.error) }
+  prove every count: Part {
+    if count.value() == up.count.value() { count == up.count }
+  } by {
+    count.equals_by_value(up.count)
+  }
+
   [down, up]
 }
 

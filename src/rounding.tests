@@ -26,6 +26,24 @@ test "near a corner, more decimals are shown" {
   expect shown(Mix.of(4506, 2797, 2697), ["corner: clay < 27, silt < 28"]) == "45.06 27.97 26.97"
 }
 
+test "any number of decimals can be asked for" {
+  for decimals in 1..=50 {
+    threes = "3".repeat(decimals - 1)
+    expect shown(Mix.of(1, 1, 1), [], decimals) == "33.{threes}3 33.{threes}3 33.{threes}4"
+  }
+}
+
+test "a row gets just as many more decimals as its class needs" {
+  // The clay is a third, and the class is the gap between its two roundings to fewer places.
+  for needed in 2..=31 {
+    threes = "3".repeat(needed - 2)
+    sliver = rows(["sliver: 33.{threes}3 < clay < 33.{threes}4"])
+    for asked in [0, needed - 1, needed, needed + 1] {
+      expect round(Mix.of(1, 1, 1), sliver, asked).decimals == max(asked, needed)
+    }
+  }
+}
+
 test "a corner that no decimals can reach is shown as fractions" {
   expect shown(Mix.of(2, 2, 2), ["even: sand <= silt <= clay <= sand"]) == "100/3 100/3 100/3"
   expect shown(Mix.of(0, 4, 2), ["point: sand <= 0, silt <= 2 * clay <= silt"]) == "0 200/3 100/3"
