@@ -62,8 +62,11 @@ fn uncovered(regions: [Region]) -> List<Piece> {
 
 // Rounds a point of the area without landing on an edge, where sharing would be allowed.
 fn well_inside(area: Piece, bounds: [Bound]) -> Shares {
-  strict = bounds.map(bound => Bound { ..bound, includes_edge: false })
-  rounding.round(area.example(), [Region { class: "both", line: 0, bounds: strict }], 0)
+  soil = area.example()
+
+  // Every soil is on the edge of a bound such as `sand + silt + clay <= 100`, so that one stays.
+  strict = bounds.map(bound => Bound { ..bound, includes_edge: bound.margin(soil).is_zero() })
+  rounding.round(soil, [Region { class: "both", line: 0, bounds: strict }], 0)
 }
 
 pub data Texture { class: Text, shares: Shares }

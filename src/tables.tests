@@ -25,6 +25,11 @@ test "an overlap is found" {
   expect flaw(["a: clay >= 39.999999999999", "b: clay <= 40"]).contains("overlap")
 }
 
+test "an overlap's example is in both classes, even if a condition holds for every soil" {
+  expect flaw(["a: clay >= 39.9, sand + silt + clay <= 100", "b: clay <= 39.92"])
+    .ends_with("clay 39.91")
+}
+
 test "a row that no soil meets is a mistake" {
   expect flaw(["a: clay >= 0", each("b: 30 <= clay <= 20", "b: clay >= 60, sand > 40")])
     == "no soil can meet the conditions of b (line 2)"
