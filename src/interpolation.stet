@@ -1,6 +1,8 @@
 // Turns a grading curve into shares of sand, silt and clay.
+part proofs/interpolation
+
 import big { Integer }
-import ./curves { Bracket, Curve, Diameter }
+import ./curves { Bracket, Curve, Diameter, Measurement }
 import ./logarithms { Scale }
 import ./mixes { Mix }
 
@@ -16,7 +18,52 @@ pub AllGravel is Shown {
 
 data Fraction { top: Integer, bottom: Integer } where bottom.sign() > 0
 
+pub spec fn spans(points: [Measurement], cutoffs: Cutoffs) -> Bool {
+  (any point in points { point.diameter.units <= cutoffs.clay.units })
+    and (any point in points { point.diameter.units >= cutoffs.sand.units })
+}
+
+pub spec fn is_all_gravel(points: [Measurement], cutoffs: Cutoffs) -> Bool {
+  any point in points {
+    point.diameter.units >= cutoffs.sand.units and point.finer.units == 0
+  }
+}
+
+// Whether part / whole could be the amount finer than `cutoff`, out of that finer than `sand`. Each
+// amount is at least what passed a smaller sieve, and at most what passed a larger one. So if both
+// sizes were measured, only one share fits.
+spec fn fits(
+  part: Int,
+  whole: Int,
+  points: [Measurement],
+  cutoff: Diameter,
+  sand: Diameter,
+) -> Bool {
+  every a in points {
+    every b in points {
+      (if a.diameter.units <= cutoff.units and b.diameter.units >= sand.units {
+        part * b.finer.units >= whole * a.finer.units
+      })
+        and (if a.diameter.units >= cutoff.units and b.diameter.units <= sand.units {
+          part * b.finer.units <= whole * a.finer.units
+        })
+    }
+  }
+}
+
+pub spec fn agrees_with(mix: Mix, points: [Measurement], cutoffs: Cutoffs) -> Bool {
+  total = mix.sand.value() + mix.silt.value() + mix.clay.value()
+  fits(mix.clay.value(), total, points, cutoffs.clay, cutoffs.sand)
+    and fits(mix.clay.value() + mix.silt.value(), total, points, cutoffs.silt, cutoffs.sand)
+}
+
 pub fn mix_of(curve: Curve, cutoffs: Cutoffs) -> Mix {
+  claim (fails curves.NotSpanned) == not spans(curve.points, cutoffs)
+  claim succeeds == (spans(curve.points, cutoffs) and not is_all_gravel(curve.points, cutoffs))
+
+  // No share contradicts anything that was measured.
+  claim if succeeds { agrees_with(result, curve.points, cutoffs) }
+
   clay = curve.bracket(cutoffs.clay)
   silt = curve.bracket(cutoffs.silt)
   sand = curve.bracket(cutoffs.sand)
@@ -29,15 +76,59 @@ pub fn mix_of(curve: Curve, cutoffs: Cutoffs) -> Mix {
   }
 
   scale = Scale.of(diameters)
-  without_gravel(
-    finer_than(cutoffs.clay, clay, scale),
-    finer_than(cutoffs.silt, silt, scale),
-    finer_than(cutoffs.sand, sand, scale),
+  up_to_clay = finer_than(cutoffs.clay, clay, scale)
+  up_to_silt = finer_than(cutoffs.silt, silt, scale)
+  up_to_sand = finer_than(cutoffs.sand, sand, scale)
+  mix = without_gravel(up_to_clay, up_to_silt, up_to_sand)
+
+  spec total = mix.sand.value() + mix.silt.value() + mix.clay.value()
+  proof neighbors_are_enough(up_to_clay, curve, cutoffs.clay, clay)
+  proof neighbors_are_enough(up_to_silt, curve, cutoffs.silt, silt)
+  proof neighbors_are_enough(up_to_sand, curve, cutoffs.sand, sand)
+  proof quotient_fits(
+    mix.clay.value(),
+    total,
+    up_to_clay,
+    up_to_sand,
+    curve.points,
+    cutoffs.clay,
+    cutoffs.sand,
   )
+  proof quotient_fits(
+    mix.clay.value() + mix.silt.value(),
+    total,
+    up_to_silt,
+    up_to_sand,
+    curve.points,
+    cutoffs.silt,
+    cutoffs.sand,
+  )
+  mix
+}
+
+spec fn is_between(amount: Fraction, low: Int, high: Int) -> Bool {
+  low * amount.bottom.value() <= amount.top.value() <= high * amount.bottom.value()
 }
 
 // Reads the percentage at a cutoff off the straight line across its bracket, on a log size scale.
 fn finer_than(cutoff: Diameter, bracket: Bracket, scale: Scale) -> Fraction {
+  spec below = bracket.below
+  spec above = bracket.above
+
+  proved require below.diameter.units <= cutoff.units <= above.diameter.units
+  proved require below.finer.units <= above.finer.units
+
+  claim is_between(result, below.finer.units, above.finer.units)
+
+  // It has risen by the same fraction of the bracket as the cutoff is along it.
+  claim if below.finer != above.finer {
+    risen = result.top.value() - below.finer.units * result.bottom.value()
+    rise = (above.finer.units - below.finer.units) * result.bottom.value()
+    along = scale.distance(below.diameter.units, cutoff.units).value()
+    rest = scale.distance(cutoff.units, above.diameter.units).value()
+    risen * (along + rest) == rise * along
+  }
+
   low = Integer.from_i128(bracket.below.finer.units)
   high = Integer.from_i128(bracket.above.finer.units)
   if low == high { return Fraction { top: low, bottom: Integer.from_int(1) } }

@@ -28,7 +28,13 @@ pub fn Scale.of(numbers: [Positive]) -> Scale {
 }
 
 // Returns ln(to / from) in units of 2^-320. Both have to be among the scale's numbers.
-pub fn Scale.distance(self, from: Positive, to: Positive) -> Integer { @log(to).sub(@log(from)) }
+pub fn Scale.distance(self, from: Positive, to: Positive) -> Integer {
+  claim (result.value() > 0) == (to > from) and (result.value() < 0) == (to < from)
+
+  distance = @log(to).sub(@log(from))
+  if distance.sign() != (to - from).sign() { panic("the logarithms keep numbers in order") }
+  distance
+}
 
 fn Scale.log(self, number: Positive) -> Integer {
   var rest: i128 = number / @unit, sum = Integer.from_int(0)
