@@ -23,7 +23,7 @@ pub NotSpanned is Shown {
 }
 
 // Whatever passes one sieve also passes a sieve that's as large or larger.
-spec fn is_consistent(measurements: [Measurement]) -> Bool {
+pub spec fn is_consistent(measurements: [Measurement]) -> Bool {
   every a in measurements {
     every b in measurements {
       if a.diameter.units <= b.diameter.units { a.finer.units <= b.finer.units }
@@ -37,6 +37,14 @@ pub type Curve { pub readonly points: List<Measurement> }
 pub fn Curve.of(measurements: [Measurement]) -> Curve {
   claim succeeds == is_consistent(measurements)
   claim if succeeds { is_permutation(result.points, measurements) }
+  claim if succeeds {
+    result.points.sorted((a, b) => a.diameter.units < b.diameter.units)
+  }
+
+  // The two measurements that a refusal names are the sample's, and do contradict each other.
+  claim if fails Contradiction { first, second } {
+    measurements.has(first) and measurements.has(second) and not is_consistent([first, second])
+  }
 
   // Sorting by the percentage too makes the reported pair independent of the rows' order.
   points = measurements.sorted_by(point => (point.diameter.units, point.finer.units))
@@ -50,6 +58,18 @@ pub fn Curve.of(measurements: [Measurement]) -> Curve {
   }
 
   Curve { points }
+}
+
+pub proof fn order_is_ignored(a: [Measurement], b: [Measurement]) {
+  require is_permutation(a, b)
+
+  claim if Curve.of(a) returns one and Curve.of(b) returns other { one == other } by {
+    permutation_sorted(
+      Curve.of(a).points,
+      Curve.of(b).points,
+      (p, q) => p.diameter.units < q.diameter.units,
+    )
+  }
 }
 
 // The nearest measurements on each side of a cutoff. If the cutoff was measured, both are at it.

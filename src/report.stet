@@ -2,7 +2,8 @@
 import csv
 import printf
 import ./curves { Curve }
-import ./interpolation
+import ./interpolation { Cutoffs }
+import ./regions { class_at }
 import ./rounding { Decimals }
 import ./samples { Sample }
 import ./schemes { Scheme }
@@ -10,7 +11,16 @@ import ./tables { Texture }
 
 pub data Report { text: Text, refused: Size }
 
+spec fn is_valid(sample: Sample, cutoffs: Cutoffs) -> Bool {
+  sample.first_bad_row is none
+    and curves.is_consistent(sample.measurements)
+    and interpolation.spans(sample.measurements, cutoffs)
+    and not interpolation.is_all_gravel(sample.measurements, cutoffs)
+}
+
 pub fn Report.of(samples: [Sample], scheme: Scheme, decimals: Decimals) -> Report {
+  claim result.refused == samples.count(sample => not is_valid(sample, scheme.cutoffs))
+
   var writer = csv.Writer.for_people(',', line_ending: :lf), refused = 0
   write_row(edit writer, ["sample", "sand", "silt", "clay", "class", "refusal"])
   for sample in samples {
@@ -28,9 +38,35 @@ pub fn Report.of(samples: [Sample], scheme: Scheme, decimals: Decimals) -> Repor
 }
 
 fn classify(sample: Sample, scheme: Scheme, decimals: Decimals) -> Texture {
+  claim succeeds == is_valid(sample, scheme.cutoffs)
+  claim if succeeds {
+    mix = interpolation.mix_of(Curve.of(sample.measurements), scheme.cutoffs)
+    interpolation.agrees_with(mix, sample.measurements, scheme.cutoffs)
+      and result.shares.show(mix, decimals)
+      and class_at(scheme.classes.regions, mix) == result.class
+      and class_at(scheme.classes.regions, result.shares.mix) == result.class
+  }
+
   if sample.first_bad_row is some(bad_row) { fail bad_row }
   mix = interpolation.mix_of(Curve.of(sample.measurements), scheme.cutoffs)
   scheme.classes.classify(mix, decimals)
+}
+
+// Neither a sample's name nor the order of its rows can change its class or its shares.
+pub proof fn only_the_measurements_matter(
+  a: Sample,
+  b: Sample,
+  scheme: Scheme,
+  decimals: Decimals,
+) {
+  require is_permutation(a.measurements, b.measurements)
+
+  claim if classify(a, scheme, decimals) returns one
+      and classify(b, scheme, decimals) returns other {
+    one == other
+  }
+
+  curves.order_is_ignored(a.measurements, b.measurements)
 }
 
 // Names come from other people's files, and mustn't be able to control the terminal.

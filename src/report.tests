@@ -1,6 +1,7 @@
 import decimal
 import random
 import ./helpers { usda }
+import ./numbers { Number }
 
 fn report_of(rows: [Text]) -> Text {
   text = "sample,diameter_mm,percent_finer\n" + rows.join("\n")
@@ -149,4 +150,34 @@ test "each sample gets the row that it would on its own, in the order of first r
   }
 
   expect report_of(rows) == expected
+}
+
+// Any size and any percentage that can be written, as counts of their last decimal place.
+type SizeUnits = i128 where 1 <= it <= 99_999_999_999_999_999_999_999_999_999_999_999_000
+type PercentUnits = i128 where 1 <= it <= 100_000_000_000_000_000_000_000_000_000_000
+
+// The claims say nothing about a call that panics, as one would if the logarithms were too coarse.
+test "a valid sample gets a class, however close or far apart its sizes and the cutoffs are" (
+  anchors: [SizeUnits; 3],
+  percents: [PercentUnits; 5],
+  seed: u64,
+) {
+  var sizes = List<Number>(), rng = random.new(seed)
+  for anchor in anchors.sorted() {
+    for step in 0..5 { sizes.push_unique(Number { units: anchor + step }) }
+  }
+
+  var measured = List.filled_by(3, _ => rng.below(sizes.size)) + [0, sizes.size - 1]
+  measured.sort()
+  measured.dedup()
+  var sample = Sample { name: "A" }
+  for at, size in measured {
+    finer = Number { units: percents.sorted()[at] }
+    sample.measurements.push(curves.Measurement { diameter: sizes[size], finer })
+  }
+
+  rng.shuffle(edit sizes)
+  chosen = sizes[..3].sorted_by(size => size.units)
+  cutoffs = Cutoffs { clay: chosen[0], silt: chosen[1], sand: chosen[2] }
+  expect classify(sample, Scheme { ..usda(), cutoffs }, 1) succeeds
 }

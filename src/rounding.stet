@@ -29,6 +29,15 @@ spec fn is_next_to(count: Int, top: Int, bottom: Int) -> Bool {
 // 100%, in units of the last place.
 spec fn hundred_percent(decimals: Int) -> Int { 100 * big.power(10, decimals) }
 
+// Whether these are the mix's shares, either exactly or rounded so that they total 100%.
+pub spec fn Shares.show(self, mix: Mix, fewest_decimals: Int) -> Bool {
+  if @decimals is some(decimals) {
+    decimals >= fewest_decimals and is_rounding(@mix, mix, hundred_percent(decimals))
+  } else {
+    @mix == mix
+  }
+}
+
 // How far the three shares have moved in all, in units that only depend on `mix` and `whole`.
 spec fn error_of(rounded: Mix, mix: Mix, whole: Int) -> Int {
   total = mix.sand.value() + mix.silt.value() + mix.clay.value()
@@ -41,11 +50,7 @@ spec fn error_of(rounded: Mix, mix: Mix, whole: Int) -> Int {
 // go on for ever at a corner such as a third of each, which is then shown as it is.
 pub fn round(mix: Mix, regions: [Region], fewest_decimals: Decimals) -> Shares {
   claim class_at(regions, result.mix) == class_at(regions, mix)
-  claim if result.decimals is some(decimals) {
-    decimals >= fewest_decimals and is_rounding(result.mix, mix, hundred_percent(decimals))
-  } else {
-    result.mix == mix
-  }
+  claim result.show(mix, fewest_decimals)
 
   // With fewer decimals, every rounding would change the class.
   claim every fewer in fewest_decimals..(result.decimals else (max_decimals + 1)) {

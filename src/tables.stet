@@ -75,6 +75,7 @@ pub fn Table.classify(self, mix: Mix, decimals: Decimals) -> Texture {
   // The class is decided before rounding, and the rounded shares have it too.
   claim regions.class_at(@regions, mix) == result.class
   claim regions.class_at(@regions, result.shares.mix) == result.class
+  claim result.shares.show(mix, decimals)
 
   // Nobody is told a class whose bounds the soil is outside.
   claim any region in @regions {
