@@ -9,6 +9,8 @@ pub data Mix { sand: Part, silt: Part, clay: Part }
   where not (sand.is_zero() and silt.is_zero() and clay.is_zero())
 
 pub fn Mix.of(sand: Size, silt: Size, clay: Size) -> Mix {
+  claim result.sand.value() == sand and result.silt.value() == silt and result.clay.value() == clay
+
   Mix { sand: Integer.from_int(sand), silt: Integer.from_int(silt), clay: Integer.from_int(clay) }
 }
 
@@ -21,10 +23,20 @@ pub fn Mix.total(self) -> Integer {
 
 // The same proportions, with the smallest parts that give them.
 pub fn Mix.reduced(self) -> Mix {
+  spec total = @sand.value() + @silt.value() + @clay.value()
+  spec new_total = result.sand.value() + result.silt.value() + result.clay.value()
+  claim result.sand.value() * total == @sand.value() * new_total
+    and result.silt.value() * total == @silt.value() * new_total
+    and result.clay.value() * total == @clay.value() * new_total
+
   common = @sand.magnitude.gcd(@silt.magnitude).gcd(@clay.magnitude).to_integer()
   Mix { sand: divide(@sand, common), silt: divide(@silt, common), clay: divide(@clay, common) }
 }
 
 pub fn divide(part: Part, common: Integer) -> Part {
-  part.div_rounded(common, :down) else panic("a common divisor isn't zero")
+  claim result.value() * common.value() == part.value()
+
+  division = part.div_rem_floor(common) else panic("a common divisor isn't zero")
+  if not division.remainder.is_zero() { panic("a common divisor leaves no remainder") }
+  division.quotient
 }

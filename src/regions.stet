@@ -10,13 +10,13 @@ pub data Bound { sand: Integer, silt: Integer, clay: Integer, includes_edge: Boo
 // One row of a class table. A class that isn't convex has several.
 pub data Region { class: Text, line: Int, bounds: List<Bound> }
 
-spec fn weighted_sum(bound: Bound, mix: Mix) -> Int {
+pub spec fn weighted_sum(bound: Bound, mix: Mix) -> Int {
   bound.sand.value() * mix.sand.value()
     + bound.silt.value() * mix.silt.value()
     + bound.clay.value() * mix.clay.value()
 }
 
-spec fn is_within(bound: Bound, mix: Mix) -> Bool {
+pub spec fn is_within(bound: Bound, mix: Mix) -> Bool {
   weighted_sum(bound, mix) > 0 or (weighted_sum(bound, mix) == 0 and bound.includes_edge)
 }
 

@@ -1,7 +1,7 @@
 // A class table that has been checked to give every possible soil one class.
 import ./mixes { Mix }
 import ./pieces { Piece }
-import ./regions { Bound, Region }
+import ./regions { Bound, Region, is_inside }
 import ./rounding { Decimals, Shares }
 
 // Each flaw comes with a soil that shows it, if there is one.
@@ -20,10 +20,18 @@ pub Flaw is Shown {
 fn label(region: Region) -> Text { "{region.class} (line {region.line})" }
 
 pub type Table { pub readonly regions: List<Region> }
+  claim every soil: Mix { has_class(@regions, soil) }
+
+spec fn has_class(regions: [Region], soil: Mix) -> Bool {
+  any region in regions { is_inside(region, soil) }
+}
 
 // Classes may share edges and corners, which the tie rule settles, but not areas.
 pub fn Table.of(regions: [Region]) -> Table {
   claim if succeeds { result.regions == regions }
+  claim if fails :impossible(region) {
+    every soil: Mix { not is_inside(region, soil) }
+  }
 
   for at, region in regions {
     covered = pieces.cut(pieces.triangle(), region.bounds).inside
@@ -47,17 +55,27 @@ pub fn Table.of(regions: [Region]) -> Table {
 }
 
 fn uncovered(regions: [Region]) -> List<Piece> {
-  var rest = pieces.triangle()
-  for region in regions {
-    rest = rest.flat_map(piece => {
-      cut = pieces.cut([piece], region.bounds)
+  claim every soil: Mix { has_class(regions, soil) or pieces.covers(result, soil) }
 
-      // Keeping a missed piece whole stops the number of pieces from running away.
-      if cut.inside.is_empty() { [piece] } else { cut.outside }
-    })
+  var rest = pieces.triangle()
+  for at, region in regions {
+    invariant every soil: Mix { has_class(regions[..at], soil) or pieces.covers(rest, soil) }
+
+    rest = rest.flat_map(piece => outside_of(region, piece))
   }
 
   rest
+}
+
+fn outside_of(region: Region, piece: Piece) -> List<Piece> {
+  claim every soil: Mix {
+    if piece.holds(soil) { is_inside(region, soil) or pieces.covers(result, soil) }
+  }
+
+  cut = pieces.cut([piece], region.bounds)
+
+  // Keeping a missed piece whole stops the number of pieces from running away.
+  if cut.inside.is_empty() { [piece] } else { cut.outside }
 }
 
 // Rounds a point of the area without landing on an edge, where sharing would be allowed.
@@ -82,6 +100,10 @@ pub fn Table.classify(self, mix: Mix, decimals: Decimals) -> Texture {
     region.class == result.class and regions.is_inside(region, mix)
   }
 
-  class = regions.class_at(@regions, mix) else panic("a checked table has no gap")
+  found = regions.class_at(@regions, mix)
+
+  // The table's claim rules out the panic below.
+  prove found is not none
+  class = found else panic("a checked table has no gap")
   Texture { class, shares: rounding.round(mix, @regions, decimals) }
 }
