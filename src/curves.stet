@@ -63,13 +63,7 @@ pub fn Curve.of(measurements: [Measurement]) -> Curve {
 pub proof fn order_is_ignored(a: [Measurement], b: [Measurement]) {
   require is_permutation(a, b)
 
-  claim if Curve.of(a) returns one and Curve.of(b) returns other { one == other } by {
-    permutation_sorted(
-      Curve.of(a).points,
-      Curve.of(b).points,
-      (p, q) => p.diameter.units < q.diameter.units,
-    )
-  }
+  claim if Curve.of(a) returns one and Curve.of(b) returns other { one == other }
 }
 
 // The nearest measurements on each side of a cutoff. If the cutoff was measured, both are at it.

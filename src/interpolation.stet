@@ -81,28 +81,26 @@ pub fn mix_of(curve: Curve, cutoffs: Cutoffs) -> Mix {
   up_to_sand = finer_than(cutoffs.sand, sand, scale)
   mix = without_gravel(up_to_clay, up_to_silt, up_to_sand)
 
-  spec total = mix.sand.value() + mix.silt.value() + mix.clay.value()
-  proof neighbors_are_enough(up_to_clay, curve, cutoffs.clay, clay)
-  proof neighbors_are_enough(up_to_silt, curve, cutoffs.silt, silt)
-  proof neighbors_are_enough(up_to_sand, curve, cutoffs.sand, sand)
-  proof quotient_fits(
-    mix.clay.value(),
-    total,
-    up_to_clay,
-    up_to_sand,
-    curve.points,
-    cutoffs.clay,
-    cutoffs.sand,
-  )
-  proof quotient_fits(
-    mix.clay.value() + mix.silt.value(),
-    total,
-    up_to_silt,
-    up_to_sand,
-    curve.points,
-    cutoffs.silt,
-    cutoffs.sand,
-  )
+  // Each amount lies between its neighbors, so it's in order with all the other measurements too.
+  prove agrees_with(mix, curve.points, cutoffs) by {
+    neighbors_are_enough(up_to_clay, curve, cutoffs.clay, clay)
+    neighbors_are_enough(up_to_silt, curve, cutoffs.silt, silt)
+    neighbors_are_enough(up_to_sand, curve, cutoffs.sand, sand)
+    points = curve.points
+    fines = mix.clay.value() + mix.silt.value()
+    total = fines + mix.sand.value()
+    quotient_fits(
+      mix.clay.value(),
+      total,
+      up_to_clay,
+      up_to_sand,
+      points,
+      cutoffs.clay,
+      cutoffs.sand,
+    )
+    quotient_fits(fines, total, up_to_silt, up_to_sand, points, cutoffs.silt, cutoffs.sand)
+  }
+
   mix
 }
 

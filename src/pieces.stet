@@ -35,7 +35,6 @@ pub fn triangle() -> List<Piece> {
     any corners in outlines { holds(corners, soil) }
   } by {
     triangle_holds(outlines[0][0], outlines[0][1], outlines[0][2], soil)
-    prove any at in 0..7 { holds(outlines[at], soil) }
   }
 
   outlines.map(corners => Piece { corners })
@@ -50,13 +49,10 @@ pub fn Piece.example(self) -> Mix {
   once = Integer.from_int(1)
   var mix = @corners[0]
   for at in 1..@corners.size {
-    invariant every bound: Bound { keeps_side(@corners[..at], bound, mix) }
-
     spec earlier = mix
     mix = blend(mix, once, @corners[at], once)
     prove every bound: Bound { keeps_side(@corners[..at + 1], bound, mix) } by {
       blend_keeps_side(@corners[..at], earlier, @corners[at], mix, bound)
-      prove @corners[..at + 1] == @corners[..at] + [@corners[at]]
     }
   }
 
@@ -79,9 +75,7 @@ pub fn cut(pieces: [Piece], bounds: [Bound]) -> Cut {
   claim is_divided(pieces, bounds, result.inside, result.outside)
 
   var inside = copy pieces, outside = List<Piece>()
-  for at, bound in bounds {
-    invariant is_divided(pieces, bounds[..at], inside, outside)
-
+  for bound in bounds {
     halves = cut_once(inside, bound)
     outside.append(halves.outside)
     inside = halves.inside
@@ -191,7 +185,6 @@ fn with_crossings(corners: [Mix], bound: Bound) -> List<Mix> {
 
   var outline = List<Mix>()
   for at, corner in corners {
-    invariant every done in corners[..at] { outline.has(done) }
     invariant if at == 0 {
       outline.size == 0
     } else {

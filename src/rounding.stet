@@ -133,10 +133,6 @@ fn roundings(mix: Mix, whole: Integer) -> List<Mix> {
     invariant has_each_choice(candidates, sands[..sand_at], silts, clays, whole.value())
 
     for silt_at, silt in silts {
-      invariant are_roundings(candidates, mix, whole.value())
-      invariant has_each_choice(candidates, sands[..sand_at], silts, clays, whole.value())
-      invariant has_each_choice(candidates, [sand], silts[..silt_at], clays, whole.value())
-
       for clay_at, clay in clays {
         invariant are_roundings(candidates, mix, whole.value())
         invariant has_each_choice(candidates, sands[..sand_at], silts, clays, whole.value())
@@ -183,7 +179,6 @@ fn neighbors(top: Integer, bottom: Integer) -> List<Neighbor> {
     }
   } by {
     count.equals_by_value(down.count)
-    prove down.count.value() <= count.value() <= down.count.value() + 1
   }
 
   if down.error.is_zero() { return [down] }

@@ -14,11 +14,6 @@ proof fn neighbors_are_enough(amount: Fraction, curve: Curve, cutoff: Diameter, 
   require is_between(amount, bracket.below.finer.units, bracket.above.finer.units)
 
   claim is_in_order(amount, curve.points, cutoff)
-
-  prove every point in curve.points {
-    (point.diameter.units > cutoff.units or point.finer.units <= bracket.below.finer.units)
-      and (point.diameter.units < cutoff.units or point.finer.units >= bracket.above.finer.units)
-  }
 }
 
 proof fn quotient_fits(
@@ -46,6 +41,8 @@ proof fn quotient_fits(
     }
   } by {
     quotient_grows(part, whole, amount, fines, a.finer.units, b.finer.units)
+
+    // The upper limit is the lower limit of the reciprocal.
     quotient_grows(whole, part, fines, amount, b.finer.units, a.finer.units)
   }
 }
@@ -59,6 +56,5 @@ proof fn quotient_grows(part: Int, whole: Int, a: Fraction, b: Fraction, low: In
   } by {
     mul_monotonic(low * a.bottom.value(), a.top.value(), whole * b.bottom.value())
     mul_monotonic(b.top.value(), high * b.bottom.value(), part * a.bottom.value())
-    prove (part * high - whole * low) * (a.bottom.value() * b.bottom.value()) >= 0
   }
 }

@@ -103,7 +103,6 @@ proof fn blend_keeps_side(corners: [Mix], a: Mix, b: Mix, mix: Mix, bound: Bound
   claim keeps_side(corners + [b], bound, mix)
 
   side_of_blend(mix, a, 1, b, 1, bound)
-  prove side_of(bound, a) == sign(weighted_sum(bound, a))
   prove side_of(bound, b) == sign(weighted_sum(bound, b))
 }
 
@@ -146,15 +145,10 @@ proof fn has_opposite(corners: [Mix], at: Int, bound: Bound, soil: Mix) {
   a = corners[at]
   previous = if at > 0 { at - 1 } else { corners.size - 1 }
   turn_reverses(a, a, soil)
-  turn_reverses(a, corners[previous], soil)
-  prove following(corners, previous) == a
   far = end_of_run(corners.map(corner => turn(a, corner, soil) >= 0), at, previous)
   b = corners[far]
   c = following(corners, far)
-  prove turn(a, b, soil) >= 0 and turn(a, c, soil) < 0 and turn(b, c, soil) > 0
   leads_balance(a, b, c, bound, soil)
-  prove sign(lead(bound, b, soil)) == -sign(lead(bound, a, soil))
-    or sign(lead(bound, c, soil)) == -sign(lead(bound, a, soil))
 }
 
 // Every soil in a piece is on the side of an edge that its corners are.
@@ -202,7 +196,6 @@ proof fn blend_is_on_edge(a: Mix, middle: Mix, b: Mix, bound: Bound) {
   claim side_of(bound, middle) == 0
 
   side_of_blend(middle, a, x, b, y, bound)
-  prove x * weighted_sum(bound, a) + y * weighted_sum(bound, b) == 0
 }
 
 proof fn blend_keeps_turn(mix: Mix, a: Mix, x: Int, b: Mix, y: Int, soil: Mix) {
@@ -285,7 +278,6 @@ proof fn line_splits(a: Mix, middle: Mix, b: Mix, bound: Bound) {
     }
   } by {
     crossing_keeps_turn(a, middle, b, bound, soil)
-    turn_reverses(middle, middle, soil)
     prove every other: Bound {
       sign(lead(other, middle, soil))
         == if side_of(bound, soil) == 0 {
@@ -421,23 +413,6 @@ proof fn line_holds(corners: [Mix], bound: Bound, soil: Mix) {
   }
 
   turn_reverses(a, b, soil)
-  at_a = if inner + 1 < corners.size { inner + 1 } else { 0 }
-  at_b = if outer + 1 < corners.size { outer + 1 } else { 0 }
-  only_two(corners, bound, min(at_a, at_b), max(at_a, at_b))
-}
-
-proof fn only_two(corners: [Mix], bound: Bound, first: Int, second: Int) {
-  spec line = corners_on(0, corners, bound)
-
-  require 0 <= first < second < corners.size, line.size <= 2
-  require side_of(bound, corners[first]) == 0, side_of(bound, corners[second]) == 0
-
-  claim line.size == 2 and line[0] == corners[first] and line[1] == corners[second]
-
-  earlier = corners_on(0, corners[..second], bound)
-  later = corners_on(0, corners[second..], bound)
-  prove line == earlier + later
-  prove earlier.has(corners[first]) and later.has(corners[second])
 }
 
 spec fn has_parts(mix: Mix, sand: Int, silt: Int, clay: Int) -> Bool {
@@ -449,10 +424,8 @@ proof fn blend_is_between(soil: Mix, a: Mix, x: Int, b: Mix, y: Int) {
   claim is_between(a, b, soil)
 
   blend_keeps_turn(soil, a, x, b, y, soil)
-  prove turn(a, soil, soil) == 0
   prove every bound: Bound { sign(lead(bound, a, soil)) == -sign(lead(bound, b, soil)) } by {
     lead_of_blend(soil, a, x, b, y, bound, soil)
-    prove lead(bound, soil, soil) == 0
   }
 }
 
@@ -470,21 +443,7 @@ proof fn triangle_holds(sand: Mix, silt: Mix, clay: Mix, soil: Mix) {
   y = soil.silt.value()
   z = soil.clay.value()
   prove x >= 0 and y >= 0 and z >= 0 and x + y + z > 0
-  if y == 0 and z == 0 {
-    blend_is_between(soil, sand, 1, sand, 1)
-  } else if x == 0 and z == 0 {
-    blend_is_between(soil, silt, 1, silt, 1)
-  } else if x == 0 and y == 0 {
-    blend_is_between(soil, clay, 1, clay, 1)
-  } else if z == 0 {
-    blend_is_between(soil, sand, x, silt, y)
-  } else if x == 0 {
-    blend_is_between(soil, silt, y, clay, z)
-  } else if y == 0 {
-    blend_is_between(soil, clay, z, sand, x)
-  } else {
-    prove turn(sand, silt, soil) == z
-      and turn(silt, clay, soil) == x
-      and turn(clay, sand, soil) == y
-  }
+  if z == 0 and x > 0 and y > 0 { blend_is_between(soil, sand, x, silt, y) }
+  if x == 0 and y > 0 and z > 0 { blend_is_between(soil, silt, y, clay, z) }
+  if y == 0 and z > 0 and x > 0 { blend_is_between(soil, clay, z, sand, x) }
 }
