@@ -29,25 +29,39 @@ pub fn read(text: Str) -> List<Sample> {
   }
 }
 
-fn read_rows(text: Str) -> List<Sample> {
-  var reader = csv.named_reader(text, ',')
-  reader.rename_columns(name => name.trim().lower_ascii())
-  for column in Column.all {
-    if not reader.names.any(name => name == column.heading) {
-      fail BadFile { message: "the first row has no column called {column.heading}" }
-    }
-  }
+// Where each column is in a row, and how many cells a row has.
+data Layout { positions: List<Size>, width: Size }
 
-  var samples = Map<Text, Sample>()
+fn read_layout(text: Str) -> Layout {
+  var header = csv.named_reader(text, ',')
+  header.rename_columns(name => name.trim().lower_ascii())
+  positions: List<Size> = Column.all.map(column => {
+    header.names.find_where(name => name == column.heading)
+      else fail BadFile { message: "the first row has no column called {column.heading}" }
+  })
+
+  Layout { positions, width: header.names.size }
+}
+
+fn read_rows(text: Str) -> List<Sample> {
+  layout = read_layout(text)
+
+  // A reader that knew the headings would refuse a blank row for having too few cells.
+  var reader = csv.reader(text, ','), samples = Map<Text, Sample>()
+  _ = reader.next()
   while reader.next() {
-    if reader.row.all(cell => cell.is_blank()) { continue }
-    name = cell_of(reader, :sample)
+    if reader.row.all(cell => unicode.trim(cell).is_empty()) { continue }
+    if reader.row.size != layout.width {
+      fail csv.ParseError { line: reader.line, kind: :wrong_cell_count }
+    }
+
+    name = layout.cell(reader.row, :sample)
     if name.is_empty() {
       fail BadFile { message: "line {reader.line}: the sample has no name" }
     }
 
     edit sample = samples.get_or_insert(name, Sample { name })
-    measurement = read_measurement(reader) catch bad_row {
+    measurement = read_measurement(reader, layout) catch bad_row {
       if sample.first_bad_row is none { sample.first_bad_row = bad_row }
       continue
     }
@@ -58,9 +72,10 @@ fn read_rows(text: Str) -> List<Sample> {
   samples.values()
 }
 
-fn read_measurement(reader: csv.Reader) -> Measurement {
-  size = read_number(cell_of(reader, :diameter), :diameter, reader.line)
-  percent = read_number(cell_of(reader, :finer).trim_suffix("%").trim(), :finer, reader.line)
+fn read_measurement(reader: csv.Reader, layout: Layout) -> Measurement {
+  size = read_number(layout.cell(reader.row, :diameter), :diameter, reader.line)
+  percent =
+    read_number(layout.cell(reader.row, :finer).trim_suffix("%").trim(), :finer, reader.line)
   diameter = Diameter.of(size)
     else fail BadRow { line: reader.line, problem: "a diameter of {size} mm isn't above 0" }
   finer = Percent.of(percent)
@@ -75,6 +90,6 @@ fn read_number(text: Str, column: Column, line: Int) -> Number {
   }
 }
 
-fn cell_of(reader: csv.Reader, column: Column) -> Str {
-  unicode.trim(reader.get(column.heading) else panic("the first row has every column"))
+fn Layout.cell(self, row: [Text], column: Column) -> Str {
+  unicode.trim(row[@positions[Int(column)]])
 }

@@ -31,6 +31,12 @@ test "a spreadsheet's export is read" {
   expect read(text) == [Sample { name: "pit 1, top", measurements: [measurement("0.002:5")] }]
 }
 
+test "a blank row is skipped, however many cells and spaces it has" {
+  blank = each("", "  ", "\t", ",", ",,", " , , ", ",,,,", "\u{a0},,")
+  expect read(header + "A,2,100\n{blank}\nA,1,90\n{blank}") == read(header + "A,2,100\nA,1,90\n")
+  expect row_problem("{blank}\nA,,5") == "line 3: diameter_mm is blank"
+}
+
 test "a sample keeps its first bad row" {
   expect row_problem("A,2,100\nA,0,5\nA,x,5\n") == "line 3: a diameter of 0 mm isn't above 0"
   expect row_problem("A,2,100.01") == "line 2: 100.01% isn't from 0 to 100"
@@ -41,12 +47,15 @@ test "a sample keeps its first bad row" {
 
 test "a row that can't be pinned on a sample spoils the file" {
   expect file_problem(header + "A,2,100\n,0.05,40\n") == "line 3: the sample has no name"
-  expect file_problem(header + "A,0,05,40\n").starts_with("line 2: ")
+  expect file_problem(header + each("A,0,05,40\n", "A,0.05\n"))
+    == "line 2: a row has a different number of cells than the header"
 }
 
 test "the three columns are required, but samples aren't" {
   expect file_problem("") == "the first row has no column called sample"
   expect file_problem("sample,diameter_um,percent_finer")
     == "the first row has no column called diameter_mm"
-  expect read(header).is_empty()
+  expect file_problem("sample,diameter_mm,percent_finer,Percent_Finer")
+    == "line 1: two columns have the same name"
+  expect read(each("", "\n", "\u{feff}\r\n") + header).is_empty()
 }
