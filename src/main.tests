@@ -80,6 +80,16 @@ test "each refusal has its reason, and the other samples are still classified" w
   })
 }
 
+test "a single refusal sets the exit code, and its reason can't control a terminal" with scenarios {
+  with_tool(() => {
+    expect run_rows("A,2,\u{1b}\n") == CommandResult {
+      exit_code: 1,
+      stdout: output_header + "A,,,,,line 2: percent_finer '\u{fffd}' isn't a number\n",
+      stderr: "soil-texture: refused 1 of 1 sample\n",
+    }
+  })
+}
+
 test "a file that can't be used stops the run before any output" with scenarios {
   with_tool(() => {
     expect run_command("-s usda.txt x") == stopped("x: no such file or folder")

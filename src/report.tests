@@ -102,6 +102,23 @@ test "the closest and the furthest diameters that can be written" {
     .ends_with("A,20.0,39.9,40.1,clay,\n")
 }
 
+// The expected digits are from Python's decimal module.
+test "shares are right to 50 places, even between the closest diameters" {
+  stem = "9".repeat(8) + "." + "9".repeat(29)
+  cutoffs = Cutoffs {
+    clay: Number.read("{stem}3"),
+    silt: Number.read("{stem}5"),
+    sand: Number.read("{stem}8"),
+  }
+
+  sample = Sample { name: "A", measurements: helpers.curve("{stem}2:0 {stem}9:100").points }
+  expect classify(sample, Scheme { ..usda(), cutoffs }, 50).shares.texts() == [
+    "49.99999999999999999999999999999999999925000000000000",
+    "33.33333333333333333333333333333333333366666666666667",
+    "16.66666666666666666666666666666666666708333333333333",
+  ]
+}
+
 table Name | written: Str {
   upper    | "A"
   lower    | "a"

@@ -54,3 +54,19 @@ test "away from boundaries, it's the largest remainder method" (sand: u16, silt:
   expect shown(Mix.of(sand, silt, clay), [])
     == expected.reversed().map(tenths => "{tenths / 10}.{tenths % 10}").join(" ")
 }
+
+test "the printed shares are the rounded ones, and total exactly 100" (
+  parts: [u32; 3],
+  decimals: Decimals,
+) {
+  if parts.all(part => part == 0) { return }
+  shares = round(Mix.of(parts[0], parts[1], parts[2]), [], decimals)
+  var printed = List<Integer>()
+  for text in shares.texts() {
+    expect (text.cut('.').1 else "").size == decimals
+    printed.push(Integer.parse_decimal(text.replace(".", "")) else panic("it's a number"))
+  }
+
+  expect printed == [shares.mix.sand, shares.mix.silt, shares.mix.clay]
+  expect printed[0].add(printed[1]).add(printed[2]).decimal() == "100" + "0".repeat(decimals)
+}

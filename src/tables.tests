@@ -1,4 +1,4 @@
-import ./helpers { rows }
+import ./helpers { rows, usda }
 
 fn flaw(lines: [Str]) -> Text {
   _ = Table.of(rows(lines)) catch e { return "{e}" }
@@ -23,6 +23,17 @@ test "an overlap is found" {
   expect flaw(["a: clay >= 39", "b: clay <= 40"])
     .starts_with("a (line 1) and b (line 2) overlap at")
   expect flaw(["a: clay >= 39.999999999999", "b: clay <= 40"]).contains("overlap")
+}
+
+test "an overlap is found however far apart its two rows are" {
+  regions = usda().classes.regions
+  for region in regions {
+    twin = Region { ..region, class: "twin" }
+    expect Table.of([twin] + regions) fails :overlap(first, second, _)
+      and [first, second] == [twin, region]
+    expect Table.of(regions + [twin]) fails :overlap(first, second, _)
+      and [first, second] == [region, twin]
+  }
 }
 
 test "an overlap's example is in both classes, even if a condition holds for every soil" {

@@ -35,5 +35,11 @@ expect_text err 'refused 2 of 5 samples'
 expect_exit 2 "$PROGRAM" --scheme "$project/usda.txt" missing
 expect_text err 'no such file or folder'
 
+if [ -c /dev/full ]; then
+  to_full_disk() { "$@" > /dev/full; }
+  expect_exit 3 to_full_disk "$PROGRAM" --scheme "$project/usda.txt" "$project/example.csv"
+  expect_text err 'the output is incomplete'
+fi
+
 expect_exit 0 "$PROGRAM" --help
 expect_text out usage
