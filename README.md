@@ -60,20 +60,39 @@ totals 100 and has the same class, so a loam with 26.96% clay shows 26.9. If the
 can happen beside a corner, that row gets more decimals.
 
 ## What's proved, and what isn't
-Proved:
-- Measurements are refused as contradictory exactly when some pair of them is, and a cutoff as not
-  spanned exactly when one side of it has no measurement. Otherwise its nearest neighbors are found.
-- Given the amounts finer than the cutoffs, the shares are their exact proportions without gravel.
-- The class is that of the first line whose bounds hold the unrounded shares, and equal shares get
-  the same class.
-- Rounded shares total exactly 100, and each is less than one in the last place from its true value.
+The proofs start from the numbers and bounds that were read, and stop before anything is printed.
+They rule out wrong answers, but not that the program stops with an internal error.
 
-Checked on every call: the rounded shares have the same class as the unrounded ones.
+Proved, for any cutoffs and any table:
+- A sample is refused exactly when it has a bad row, two of its measurements contradict each other,
+  they don't reach both the clay and the sand cutoff, or it's all gravel. Otherwise it gets a class.
+  Two measurements that are named as contradictory are the sample's, and do contradict each other.
+- A table that's accepted has a class for every soil, including those on edges and corners. A line
+  is refused as impossible only if no soil meets it.
+- The class is that of the first line whose bounds hold the unrounded shares, and equal shares get
+  the same class. Neither a sample's name nor the order of its rows changes its shares or its class.
+- The amount at a cutoff lies between the nearest measurements, on the straight line that the
+  computed logarithms give. The shares are those amounts' exact proportions without gravel.
+- The shares never contradict a measurement. If all three cutoffs were measured, that makes them
+  exactly the measured ones.
+- Rounded shares total exactly 100, and each is less than one in the last place from its true value.
+  No rounding that keeps the class moves them less in total, and a row gets extra decimals only if
+  every rounding with fewer would change its class.
+
+Checked on every call:
+- The rounded shares have the same class as the unrounded ones.
+- Three facts that the proofs rely on: the computed logarithms keep sizes in order, an edge crosses
+  the outline of an area at most twice, and a common divisor leaves no remainder. If one were false,
+  the program would stop, and not give a wrong class.
 
 Only tested:
-- Reading the numbers and the two files, and printing the results.
-- The logarithms and the interpolation, against plain versions in floats and on exact ties.
-- That the rounding is the closest one, and has no more decimals than it needs.
-- Finding a table's gaps and overlaps, and so that every valid sample has a class. If a gap were
-  missed, a sample in it would stop the program, and not get a wrong class.
+- Reading the numbers, the options and the two files, and so that a number's spelling doesn't matter.
+- Grouping rows by name, and that each sample gets the row that it would on its own.
+- Printing the results, which reason is given, and the exit codes.
+- The logarithms' accuracy, and so the precise value of an interpolated share: against plain
+  versions in floats, against reference digits, and on exact ties.
+- That no valid sample stops the program, even with the closest or furthest sizes and cutoffs.
+- Which of two equally close roundings wins.
+- Finding a table's overlaps and impossible lines, that a sound table is accepted, and that an
+  example soil shows its flaw. The generated tables have sloping edges too.
 - That usda.txt is the USDA triangle, at every half percent, against a second version of the rules.
