@@ -59,3 +59,18 @@ test "the three columns are required, but samples aren't" {
     == "line 1: two columns have the same name"
   expect read(each("", "\n", "\u{feff}\r\n") + header).is_empty()
 }
+
+test "a blank row above the headings is skipped too" {
+  blank = each(",,", "  ", " , ,\r", "\u{feff},,,,")
+  expect read("{blank}\n{header}A,2,100\n") == read(header + "A,2,100\n")
+  expect file_problem("{blank}\n{header},2,100") == "line 3: the sample has no name"
+}
+
+test "other columns are ignored, even if two have the same heading" {
+  expect read("sample,diameter_mm,unit,percent_finer,Unit\nA,2,mm,100,%\n")
+    == read(header + "A,2,100\n")
+}
+
+test "a heading is trimmed as any other cell is" {
+  expect read("sample\u{a0},diameter_mm,percent_finer\nA,2,100\n") == read(header + "A,2,100\n")
+}
