@@ -1,3 +1,4 @@
+import random
 import ./helpers { measurement }
 
 const header = "sample,diameter_mm,percent_finer\n"
@@ -73,4 +74,61 @@ test "other columns are ignored, even if two have the same heading" {
 
 test "a heading is trimmed as any other cell is" {
   expect read("sample\u{a0},diameter_mm,percent_finer\nA,2,100\n") == read(header + "A,2,100\n")
+}
+
+// The ways in which two sheets with the same measurements can differ.
+table Padding | written: Str {
+  nothing     | ""
+  spaces      | "  "
+  tab         | "\t"
+  no_break    | "\u{a0}"
+  narrow      | "\u{202f}"
+}
+
+table Unused | written: Str {
+  empty      | ""
+  note       | "note"
+  capital    | "Note"
+  similar    | "sample id"
+  number     | "7"
+}
+
+type Few = Int where 0 <= it <= 4
+type UnusedColumns = List<Unused> where it.size <= 4
+
+// Blank rows, each as its number of commas and what its cells hold.
+type BlankRows = List<(Few, Padding)> where it.size <= 2
+
+test "a sheet's samples don't depend on its columns' order, other columns, padding or blank rows" (
+  unused: UnusedColumns,
+  blanks: [BlankRows; 4],
+  paddings: [Padding; 4],
+  is_from_windows: Bool,
+  seed: u64,
+) {
+  sheet: List<List<Text>> = [
+    ["Sample", "diameter_MM", "percent_finer"],
+    ["B", "2", "100"],
+    ["A", "2", "90"],
+    ["B", "0.05", "40%"],
+  ]
+
+  var order = List.filled_by(3 + unused.size, at => at), rng = random.new(seed)
+  rng.shuffle(edit order)
+  var lines = List<Text>()
+  for at, row in sheet {
+    for (commas, padding) in blanks[at] {
+      lines.push("{padding.written},".repeat(commas) + padding.written)
+    }
+
+    cells = row + unused.map(cell => Text(cell.written))
+    pad = paddings[at].written
+    lines.push(order.map(column => "{pad}{cells[column]}{pad}").join(","))
+  }
+
+  text = if is_from_windows { "\u{feff}" + lines.join("\r\n") } else { lines.join("\n") }
+  expect read(text) == [
+    Sample { name: "B", measurements: [measurement("2:100"), measurement("0.05:40")] },
+    Sample { name: "A", measurements: [measurement("2:90")] },
+  ]
 }
