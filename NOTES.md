@@ -24,8 +24,9 @@
 - A diameter may be repeated within a sample only with the same percentage.
 - One bad row refuses its whole sample, and only the first reason is given.
 - A row with no sample name or the wrong number of cells stops the run before any output, since it
-  can't be pinned on one sample. A row of only spaces and commas is skipped.
-- Headings may be in any case and order. A percentage may end in `%`. Decimal commas aren't read.
+  can't be pinned on one sample. A row of only spaces and commas is skipped, wherever it is.
+- Headings may be in any case and order. Only the three that are used mustn't be repeated.
+- A percentage may end in `%`. Decimal commas aren't read.
 - A line of the class table that no soil can meet is refused, as a likely typing mistake.
 - Of two roundings that are as close, the one that rounds clay up wins, and then silt.
 - If no rounding of up to 50 places keeps the class, the shares are printed as fractions, such as

@@ -32,25 +32,40 @@ pub fn read(text: Str) -> List<Sample> {
 // Where each column is in a row, and how many cells a row has.
 data Layout { positions: List<Size>, width: Size }
 
-fn read_layout(text: Str) -> Layout {
-  var header = csv.named_reader(text, ',')
-  header.rename_columns(name => name.trim().lower_ascii())
+// Only the columns that are used need headings of their own.
+fn read_layout(edit reader: csv.Reader) -> Layout {
+  headings: List<Text> = if next_row(edit reader) {
+    reader.row.map(cell => unicode.trim(cell).lower_ascii())
+  } else {
+    []
+  }
+
   positions: List<Size> = Column.all.map(column => {
-    header.names.find_where(name => name == column.heading)
+    if headings.count(heading => heading == column.heading) > 1 {
+      fail csv.ParseError { line: reader.line, kind: :duplicate_column }
+    }
+
+    headings.find_where(heading => heading == column.heading)
       else fail BadFile { message: "the first row has no column called {column.heading}" }
   })
 
-  Layout { positions, width: header.names.size }
+  Layout { positions, width: headings.size }
+}
+
+// Moves to the next row that isn't blank, or returns false if there's none.
+fn next_row(edit reader: csv.Reader) -> Bool {
+  while reader.next() {
+    if reader.row.any(cell => not unicode.trim(cell).is_empty()) { return true }
+  }
+
+  false
 }
 
 fn read_rows(text: Str) -> List<Sample> {
-  layout = read_layout(text)
-
   // A reader that knew the headings would refuse a blank row for having too few cells.
   var reader = csv.reader(text, ','), samples = Map<Text, Sample>()
-  _ = reader.next()
-  while reader.next() {
-    if reader.row.all(cell => unicode.trim(cell).is_empty()) { continue }
+  layout = read_layout(edit reader)
+  while next_row(edit reader) {
     if reader.row.size != layout.width {
       fail csv.ParseError { line: reader.line, kind: :wrong_cell_count }
     }
