@@ -38,6 +38,11 @@ test "a blank row is skipped, however many cells and spaces it has" {
   expect row_problem("{blank}\nA,,5") == "line 3: diameter_mm is blank"
 }
 
+test "any kind of space may come before a percent sign" {
+  space = each(" ", "\u{a0}", "\u{202f}")
+  expect read(header + "A,2,90{space}%") == read(header + "A,2,90")
+}
+
 test "a sample keeps its first bad row" {
   expect row_problem("A,2,100\nA,0,5\nA,x,5\n") == "line 3: a diameter of 0 mm isn't above 0"
   expect row_problem("A,2,100.01") == "line 2: 100.01% isn't from 0 to 100"

@@ -62,6 +62,12 @@ test "a file from Windows reads the same" {
     == usda().classes.regions
 }
 
+test "the kind of space in a class's name doesn't make it another class" {
+  name = each("sandy  loam", "sandy\u{a0}loam", "sandy loam\u{a0}", "\u{2003}sandy loam")
+  expect read(usda_text().replace("sandy loam:      clay < 7", "{name}: clay < 7")).classes.regions
+    == usda().classes.regions
+}
+
 test "a mistake in the cutoffs is explained" {
   expect problem("") == "the clay cutoff is missing"
   expect problem(cutoff_lines + "cutoff silt: 0.06") == "line 4: the silt cutoff is given twice"
@@ -75,7 +81,7 @@ test "a mistake in the cutoffs is explained" {
 
 test "a mistake in the classes is explained" {
   expect problem("\nclass loam") == "line 2, column 11: expected a colon"
-  expect problem(each("class: clay > 1", "loam: clay > 1"))
+  expect problem(each("class: clay > 1", "class \u{a0}: clay > 1", "loam: clay > 1"))
     == "line 1, column 1: expected `cutoff NAME:` or `class NAME:`"
   expect problem("class a: clai > 1") == "line 1, column 10: expected sand, silt or clay"
   expect problem(cutoff_lines + "class a: clay < 100 # nearly")
