@@ -27,6 +27,7 @@
   can't be pinned on one sample. A row of only spaces and commas is skipped, wherever it is.
 - Headings may be in any case and order. Only the three that are used mustn't be repeated.
 - A percentage may end in `%`. Decimal commas aren't read.
+- In a class's name, any run of spaces, of any kind, counts as one plain space.
 - A line of the class table that no soil can meet is refused, as a likely typing mistake.
 - Of two roundings that are as close, the one that rounds clay up wins, and then silt.
 - If no rounding of up to 50 places keeps the class, the shares are printed as fractions, such as

@@ -90,7 +90,7 @@ fn read_rows(text: Str) -> List<Sample> {
 fn read_measurement(reader: csv.Reader, layout: Layout) -> Measurement {
   size = read_number(layout.cell(reader.row, :diameter), :diameter, reader.line)
   percent =
-    read_number(layout.cell(reader.row, :finer).trim_suffix("%").trim(), :finer, reader.line)
+    read_number(unicode.trim(layout.cell(reader.row, :finer).trim_suffix("%")), :finer, reader.line)
   diameter = Diameter.of(size)
     else fail BadRow { line: reader.line, problem: "a diameter of {size} mm isn't above 0" }
   finer = Percent.of(percent)

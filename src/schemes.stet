@@ -1,5 +1,6 @@
 // Reads the file in which the user gives the size cutoffs and the class table.
 import scan
+import unicode
 import ./conditions
 import ./curves { Diameter }
 import ./interpolation { Cutoffs }
@@ -39,7 +40,7 @@ pub fn read(text: Str) -> Scheme {
 // Reads `cutoff PARTICLE: SIZE` or `class NAME: CONDITIONS`.
 fn read_entry(text: Str, line: Int) -> Entry {
   var scanner = scan.new(text)
-  heading = scanner.eat_until(':').words().list()
+  heading = unicode.words(scanner.eat_until(':'))
   if not scanner.eat(":") { fail scanner.error("expected a colon") }
   match heading {
     ["cutoff", name] => {
