@@ -90,6 +90,13 @@ test "a single refusal sets the exit code, and its reason can't control a termin
   })
 }
 
+test "both counts in the summary are written the same way" with scenarios {
+  with_tool(() => {
+    rows = List.filled_by(1000, at => "s{at},2,100\n").join("")
+    expect run_rows(rows).stderr == "soil-texture: refused 1,000 of 1,000 samples\n"
+  })
+}
+
 test "a file that can't be used stops the run before any output" with scenarios {
   with_tool(() => {
     expect run_command("-s usda.txt x") == stopped("x: no such file or folder")
