@@ -56,7 +56,7 @@ fn run(options: Options) {
   }
 
   if results.refused > 0 {
-    message = "refused {results.refused} of {batch.size.with_noun("sample", "samples")}"
+    message = "refused {results.refused.with_commas()} of {batch.size.with_noun("sample")}"
     fail Failure { exit_code: some_refused, message }
   }
 }
