@@ -43,6 +43,7 @@ fn classify(sample: Sample, scheme: Scheme, decimals: Decimals) -> Texture {
     mix = interpolation.mix_of(Curve.of(sample.measurements), scheme.cutoffs)
     interpolation.agrees_with(mix, sample.measurements, scheme.cutoffs)
       and result.shares.show(mix, decimals)
+      and result.shares == rounding.round(mix, scheme.classes.regions, decimals)
       and class_at(scheme.classes.regions, mix) == result.class
       and class_at(scheme.classes.regions, result.shares.mix) == result.class
   }

@@ -95,6 +95,9 @@ pub fn Table.classify(self, mix: Mix, decimals: Decimals) -> Texture {
   claim regions.class_at(@regions, result.shares.mix) == result.class
   claim result.shares.show(mix, decimals)
 
+  // So they're the closest that keep the class, with no more decimals than that needs.
+  claim result.shares == rounding.round(mix, @regions, decimals)
+
   // Nobody is told a class whose bounds the soil is outside.
   claim any region in @regions {
     region.class == result.class and regions.is_inside(region, mix)
