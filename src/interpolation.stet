@@ -64,18 +64,23 @@ pub fn mix_of(curve: Curve, cutoffs: Cutoffs) -> Mix {
   // No share contradicts anything that was measured.
   claim if succeeds { agrees_with(result, curve.points, cutoffs) }
 
+  // The shares are the proportions of what's read off the curve at the cutoffs themselves.
+  claim if succeeds {
+    logs = scale_of(curve, cutoffs)
+    has_proportions(
+      result,
+      finer_than(cutoffs.clay, curve.bracket(cutoffs.clay), logs),
+      finer_than(cutoffs.silt, curve.bracket(cutoffs.silt), logs),
+      finer_than(cutoffs.sand, curve.bracket(cutoffs.sand), logs),
+    )
+  }
+
   clay = curve.bracket(cutoffs.clay)
   silt = curve.bracket(cutoffs.silt)
   sand = curve.bracket(cutoffs.sand)
   if sand.above.finer.units == 0 { fail AllGravel { cutoff: cutoffs.sand } }
 
-  // The three cutoffs share a scale, since a tie can depend on ratios at more than one of them.
-  var diameters: List<logarithms.Positive> = []
-  for (bracket, cutoff) in [(clay, cutoffs.clay), (silt, cutoffs.silt), (sand, cutoffs.sand)] {
-    diameters.extend([bracket.below.diameter.units, cutoff.units, bracket.above.diameter.units])
-  }
-
-  scale = Scale.of(diameters)
+  scale = scale_of(curve, cutoffs)
   up_to_clay = finer_than(cutoffs.clay, clay, scale)
   up_to_silt = finer_than(cutoffs.silt, silt, scale)
   up_to_sand = finer_than(cutoffs.sand, sand, scale)
@@ -102,6 +107,17 @@ pub fn mix_of(curve: Curve, cutoffs: Cutoffs) -> Mix {
   }
 
   mix
+}
+
+// The three cutoffs share a scale, since a tie can depend on ratios at more than one of them.
+fn scale_of(curve: Curve, cutoffs: Cutoffs) -> Scale {
+  var diameters: List<logarithms.Positive> = []
+  for cutoff in [cutoffs.clay, cutoffs.silt, cutoffs.sand] {
+    bracket = curve.bracket(cutoff)
+    diameters.extend([bracket.below.diameter.units, cutoff.units, bracket.above.diameter.units])
+  }
+
+  Scale.of(diameters)
 }
 
 spec fn is_between(amount: Fraction, low: Int, high: Int) -> Bool {
@@ -138,15 +154,19 @@ fn finer_than(cutoff: Diameter, bracket: Bracket, scale: Scale) -> Fraction {
 
 // Takes the amounts that are finer than the three cutoffs.
 fn without_gravel(clay: Fraction, silt: Fraction, sand: Fraction) -> Mix {
-  // The clay share is clay / sand, and the clay and silt shares together are silt / sand.
-  spec total = result.sand.value() + result.silt.value() + result.clay.value()
-  claim is_quotient(result.clay.value(), total, clay, sand)
-  claim is_quotient(result.clay.value() + result.silt.value(), total, silt, sand)
+  claim has_proportions(result, clay, silt, sand)
 
   up_to_clay = clay.top.mul(silt.bottom).mul(sand.bottom)
   up_to_silt = silt.top.mul(clay.bottom).mul(sand.bottom)
   up_to_sand = sand.top.mul(clay.bottom).mul(silt.bottom)
   Mix { sand: up_to_sand.sub(up_to_silt), silt: up_to_silt.sub(up_to_clay), clay: up_to_clay }
+}
+
+// Whether the clay share is clay / sand, and the clay and silt shares together are silt / sand.
+spec fn has_proportions(mix: Mix, clay: Fraction, silt: Fraction, sand: Fraction) -> Bool {
+  total = mix.sand.value() + mix.silt.value() + mix.clay.value()
+  is_quotient(mix.clay.value(), total, clay, sand)
+    and is_quotient(mix.clay.value() + mix.silt.value(), total, silt, sand)
 }
 
 // Whether part / whole is a / b.
