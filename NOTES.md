@@ -31,6 +31,7 @@
 - A line of the class table that no soil can meet is refused, as a likely typing mistake.
 - Of two roundings that are as close, the one that rounds clay up wins, and then silt.
 - If no rounding of up to 50 places keeps the class, the shares are printed as fractions, such as
-  `100/3`. That takes a table with a corner that decimals can't express.
+  `100/3`. That takes a corner or an edge that decimals can't express, or a sample that misses a
+  corner only after the 50th place.
 - In the output, a control character becomes U+FFFD, and a cell that a spreadsheet would run as a
   formula gets a `'` before it.

@@ -18,7 +18,8 @@ prints
 
 With no file of samples, it reads standard input. `--decimals N` shows N places in place of one.
 It exits with 0 if every sample got a class, 1 if any was refused (as here), 2 if an option or a
-whole file can't be used, and 3 if the output couldn't be written.
+whole file can't be used, and 3 if the output couldn't be written. A closed pipe, as with `| head`,
+ends it quietly with 141.
 
 ## The samples
 A UTF-8 CSV file with a row for each measurement, so that every sample can have its own diameters.

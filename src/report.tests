@@ -102,6 +102,13 @@ test "the closest and the furthest diameters that can be written" {
     .ends_with("A,20.0,39.9,40.1,clay,\n")
 }
 
+test "a sample that misses a corner by less than 50 places is shown as fractions" {
+  // A hair over 50% is finer than 2 mm, which leaves the clay under 27% and the silt under 50%.
+  (nines, last) = ("9".repeat(30), "0".repeat(29) + "1")
+  row = report_of(["A,0.002,13.5", "A,0.05,38.5", "A,1.{nines},49.{nines}", "A,2.{last},50.{last}"])
+  expect row.count("/") == 3 and row.ends_with(",loam,\n")
+}
+
 // The expected digits are from Python's decimal module.
 test "shares are right to 50 places, even between the closest diameters" {
   stem = "9".repeat(8) + "." + "9".repeat(29)
