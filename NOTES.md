@@ -7,6 +7,17 @@
 - **Is a table of plain minimums and maximums enough?** Not for the USDA triangle, where sand and
   loamy sand have sloping edges, so a bound may also be a sum such as `silt + 1.5 * clay < 15`. The
   rough ranges that textbooks print overlap each other, and a table of those is refused.
+- **Should names that differ only in case be the same?** They aren't, since a lab's `A` and `a` may
+  be two samples. So a row that's mistyped as `b` is left out of `B`, which can still get a class,
+  and a different one. The only sign is an extra sample `b`, which is refused. That goes too for
+  names that only look alike, such as the two ways to encode `é`. In the table, `Sandy Loam` on one
+  line and `sandy loam` on another are two classes, with no warning. The alternatives are to merge
+  such names, or to refuse a file that has both.
+- **Should a stray quote in an unused column stop the run?** A sieve that's noted as `3/8"`, in a
+  cell that isn't itself in quotes, makes the CSV invalid, so the file is refused with that line's
+  number. Allowing it would help with files typed by hand, but could hide a cell that was split.
+- **Is usda.txt right?** It agrees with a second version of the rules, in the tests, but
+  nobody has compared either with a published copy.
 
 ## Rules that must always hold
 1. Every valid sample gets exactly one class, and its shares are within that class's bounds.

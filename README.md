@@ -43,9 +43,9 @@ is the whole USDA system, and has lines like these:
     class loam:       7 <= clay < 27, 28 <= silt < 50, sand <= 52
     class loamy sand: silt + 1.5 * clay >= 15, silt + 2 * clay < 30
 
-A soil has to meet all the conditions on a line, and a class may have several lines. `#` starts a
-comment. A table that leaves any soil without a class, or in which two classes share more than an
-edge or a corner, is refused with an example of such a soil.
+A soil has to meet all the conditions on a line, and a class may have several lines, if its name is
+in the same case on each. `#` starts a comment. A table that leaves any soil without a class, or in
+which two classes share more than an edge or a corner, is refused with an example of such a soil.
 
 ## The tie rule
 **A sample on a boundary or corner goes to the first class in the table whose conditions it meets.**

@@ -57,6 +57,11 @@ test "a row that can't be pinned on a sample spoils the file" {
     == "line 2: a row has a different number of cells than the header"
 }
 
+test "a stray quote spoils the file, even in an unused column" {
+  expect file_problem("sample,diameter_mm,percent_finer,sieve\nA,9.5,100,3/8\"")
+    == "line 2: an unquoted cell contains a quote"
+}
+
 test "the three columns are required, but samples aren't" {
   expect file_problem("") == "the first row has no column called sample"
   expect file_problem("sample,diameter_um,percent_finer")

@@ -68,6 +68,13 @@ test "the kind of space in a class's name doesn't make it another class" {
     == usda().classes.regions
 }
 
+test "names that differ in case are different classes" {
+  scheme = read(cutoff_lines + "class loam: clay < 20\nclass Loam: clay >= 20")
+  expect scheme.classes.regions.map(region => region.class).join(" ") == "loam Loam"
+  expect problem(cutoff_lines + "class loam: clay < 21\nclass Loam: clay >= 20")
+    .starts_with("loam (line 4) and Loam (line 5) overlap")
+}
+
 test "a mistake in the cutoffs is explained" {
   expect problem("") == "the clay cutoff is missing"
   expect problem(cutoff_lines + "cutoff silt: 0.06") == "line 4: the silt cutoff is given twice"
