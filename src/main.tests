@@ -111,6 +111,29 @@ test "a file that can't be used stops the run before any output" with scenarios 
   })
 }
 
+test "ditto marks that hide a row stop the run" with scenarios {
+  with_tool(() => {
+    problem = "a quote may be hiding a row: a cell runs over a line's end and has a row's commas"
+    in_notes = "sample,diameter_mm,percent_finer,notes\nB,0.002,15,hydrometer\n"
+      + "B,0.02,40,\"\nB,0.05,70,\"\nB,0.25,72,sieve\nB,2,100,sieve\n"
+    expect run_command("-s usda.txt", input: in_notes)
+      == stopped("standard input: line 3: {problem}")
+    in_site = "sample,site,diameter_mm,percent_finer\nB,north,0.002,15\nB,north,0.01,30\n"
+      + "B,\",0.02,40\nB,\",0.05,70\nB,north,2,100\n"
+    expect run_command("-s usda.txt", input: in_site)
+      == stopped("standard input: line 4: {problem}")
+  })
+}
+
+test "a note may have two lines, many commas or a doubled quote" with scenarios {
+  with_tool(() => {
+    input = "sample,diameter_mm,percent_finer,notes\nB,0.002,15,\"wet, dark,\nsticky\"\n"
+      + "B,0.05,70,\"a, b, c, d\"\nB,2,100,\nB,9.5,100,\"3/8\"\"\"\n"
+    expect run_command("-s usda.txt", input: input)
+      == CommandResult { stdout: output_header + "B,30.0,55.0,15.0,silt loam,\n" }
+  })
+}
+
 test "a name can't control a terminal or run in a spreadsheet" with scenarios {
   with_tool(() => {
     expect run_rows(loam.replace("A", "=1\u{1b}")).stdout
