@@ -142,3 +142,40 @@ test "a sheet's samples don't depend on its columns' order, other columns, paddi
     Sample { name: "A", measurements: [measurement("2:90")] },
   ]
 }
+
+// What someone who isn't thinking of CSV's rules might type in a cell.
+table Mark | written: Str {
+  ditto    | `"`
+  word     | "wet"
+  opening  | `"wet`
+  inches   | `3/8"`
+  quoted   | `"wet"`
+}
+
+type Width = Int where 3 <= it <= 8
+
+// The headings and three rows of one sample, with `width` columns in a random order.
+fn typed_sheet(width: Width, seed: u64) -> List<List<Text>> {
+  var order = List.filled_by(width, at => at), rng = random.new(seed)
+  rng.shuffle(edit order)
+  (header + "A,0.002,15\nA,0.05,70\nA,2,100").lines().map(line => {
+    cells = (line + ",note".repeat(width - 3)).split(',').list()
+    order.map(column => Text(cells[column]))
+  })
+}
+
+test "every row that's typed is read, or else the user is told, whatever quotes a column has" (
+  width: Width,
+  marks: [Mark?; 4],
+  seed: u64,
+) {
+  var sheet = typed_sheet(width, seed)
+  column = each(0..width)
+  for at, mark in marks {
+    if mark is some(typed) { sheet[at][column] = typed.written }
+  }
+
+  batch = read(sheet.map(row => row.join(",")).join(each("\n", "\r\n", "\r"))) catch _ { return }
+  expect batch.any(sample => sample.first_bad_row is not none)
+    or batch.sum(sample => sample.measurements.size) == 3
+}
