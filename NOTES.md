@@ -29,6 +29,7 @@
    printed class.
 6. A sample whose measurements contradict each other, or don't span the cutoffs, is refused with a
    reason, and no other sample is affected.
+7. No row of measurements is left out of the results without my being told.
 
 ## Other rules
 - Samples are printed in the order of their first rows. Names are trimmed, and their case matters.
@@ -36,6 +37,7 @@
 - One bad row refuses its whole sample, and only the first reason is given.
 - A row with no sample name or the wrong number of cells stops the run before any output, since it
   can't be pinned on one sample. A row of only spaces and commas is skipped, wherever it is.
+- The limit on a quoted cell's commas covers the headings too, and a lone CR counts as a line's end.
 - Headings may be in any case and order. Only the three that are used mustn't be repeated.
 - A percentage may end in `%`. Decimal commas aren't read.
 - In a class's name, any run of spaces, of any kind, counts as one plain space.

@@ -35,6 +35,12 @@ and 30 after, so `0.05`, `.050` and `5e-2` are the same. A sample is refused if 
 unreadable or out of range, if its measurements contradict each other, if they don't reach both the
 clay and the sand cutoff, or if it's all gravel.
 
+Don't use `"` as a ditto mark, since CSV reads everything from one quote to the next as a single
+cell. A quoted cell, in any column, that runs over a line's end and holds at least as many commas as
+separate the headings may be hiding a row, so it stops the run, with the line on which its row
+begins. That limits a real note too: under four headings, a note of several lines can have at most
+two commas. A note of one line can have any number.
+
 ## The scheme
 The scheme file has the three size cutoffs, in millimeters, and the class table. [usda.txt](usda.txt)
 is the whole USDA system, and has lines like these:

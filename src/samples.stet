@@ -35,6 +35,7 @@ data Layout { positions: List<Size>, width: Size }
 // Only the columns that are used need headings of their own.
 fn read_layout(edit reader: csv.Reader) -> Layout {
   headings: List<Text> = if next_row(edit reader) {
+    refuse_hidden_row(reader, reader.row.size)
     reader.row.map(cell => unicode.trim(cell).lower_ascii())
   } else {
     []
@@ -61,11 +62,26 @@ fn next_row(edit reader: csv.Reader) -> Bool {
   false
 }
 
+const line_ends = ascii_set("\r\n")
+
+// A lone quote on each of two rows, such as a ditto mark, is valid CSV for one cell of two lines.
+// The file can't say which was meant, so a cell that has room for a row is refused.
+fn refuse_hidden_row(reader: csv.Reader, width: Size) {
+  if reader.row.any(cell => has_line_end(cell) and has_row_of_commas(cell, width)) {
+    problem = "a quote may be hiding a row: a cell runs over a line's end and has a row's commas"
+    fail BadFile { message: "line {reader.line}: {problem}" }
+  }
+}
+
+fn has_line_end(text: Str) -> Bool { text.find_in(line_ends) is not none }
+fn has_row_of_commas(text: Str, width: Size) -> Bool { text.count(",") >= width - 1 }
+
 fn read_rows(text: Str) -> List<Sample> {
   // A reader that knew the headings would refuse a blank row for having too few cells.
   var reader = csv.reader(text, ','), samples = Map<Text, Sample>()
   layout = read_layout(edit reader)
   while next_row(edit reader) {
+    refuse_hidden_row(reader, layout.width)
     if reader.row.size != layout.width {
       fail csv.ParseError { line: reader.line, kind: :wrong_cell_count }
     }

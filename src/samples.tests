@@ -62,6 +62,26 @@ test "a stray quote spoils the file, even in an unused column" {
     == "line 2: an unquoted cell contains a quote"
 }
 
+const hidden_row =
+  "a quote may be hiding a row: a cell runs over a line's end and has a row's commas"
+
+test "a cell of several lines spoils the file once it has as many commas as the headings" {
+  (notes, commas, line_end) = (each(1..4), each(0..8), each("\n", "\r\n", "\r"))
+  headings = "sample,diameter_mm,percent_finer" + ",note".repeat(notes)
+  start = "{headings}\nA,2,100" + ",".repeat(notes)
+  expect file_problem(start + "\"wet{",".repeat(commas)}{line_end}\"")
+    == if commas >= headings.count(",") { "line 2: {hidden_row}" } else { "none" }
+  expect file_problem(start + "\"wet{",".repeat(commas)}\"") == "none"
+}
+
+test "a hidden row is reported where its row begins, and before that row's other faults" {
+  headings = "sample,diameter_mm,percent_finer,site,note"
+  expect file_problem("{headings}\nA,1,90,,\"a\nb\"\n\nA,2,100,\"c\nd\",\"\nA,4,100,,\"")
+    == "line 5: {hidden_row}"
+  expect file_problem("{headings}\nA,1,90,\"\nA,2,100,,\"") == "line 2: {hidden_row}"
+  expect file_problem("\n{headings},\"\nA,2,100,,,\"") == "line 2: {hidden_row}"
+}
+
 test "the three columns are required, but samples aren't" {
   expect file_problem("") == "the first row has no column called sample"
   expect file_problem("sample,diameter_um,percent_finer")
