@@ -125,6 +125,23 @@ test "ditto marks that hide a row stop the run" with scenarios {
   })
 }
 
+test "ditto marks in three columns are read as CSV, but with a warning" with scenarios {
+  with_tool(() => {
+    input = """
+      sample,site,date,by,diameter_mm,percent_finer
+      B,north,1 May,JS,0.002,15
+      B,",",",0.05,70
+      B,",",",0.25,72
+      B,north,2 May,JS,2,100
+      """
+    expect run_command("-s usda.txt", input: input) == CommandResult {
+      stdout: output_header + "B,47.0,38.0,15.0,loam,\n",
+      stderr: "soil-texture: warning: line 3: a quote may be hiding a row: "
+        + "several lines that each have a row's commas were read as one\n",
+    }
+  })
+}
+
 test "a note may have two lines, many commas or a doubled quote" with scenarios {
   with_tool(() => {
     input = "sample,diameter_mm,percent_finer,notes\nB,0.002,15,\"wet, dark,\nsticky\"\n"
