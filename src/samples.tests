@@ -184,7 +184,13 @@ fn typed_sheet(width: Width, seed: u64) -> List<List<Text>> {
   })
 }
 
-test "every row that's typed is read, or else the user is told, whatever quotes a column has" (
+fn expect_no_silent_loss(sheet: [List<Text>]) {
+  batch = read(sheet.map(row => row.join(",")).join(each("\n", "\r\n", "\r"))) catch _ { return }
+  expect batch.any(sample => sample.first_bad_row is not none)
+    or batch.sum(sample => sample.measurements.size) == sheet.size - 1
+}
+
+test "no row is lost unannounced, whatever quotes a column has" (
   width: Width,
   marks: [Mark?; 4],
   seed: u64,
@@ -195,7 +201,21 @@ test "every row that's typed is read, or else the user is told, whatever quotes 
     if mark is some(typed) { sheet[at][column] = typed.written }
   }
 
-  batch = read(sheet.map(row => row.join(",")).join(each("\n", "\r\n", "\r"))) catch _ { return }
-  expect batch.any(sample => sample.first_bad_row is not none)
-    or batch.sum(sample => sample.measurements.size) == 3
+  expect_no_silent_loss(sheet)
+}
+
+test "no row is lost unannounced, whichever columns have ditto marks" (
+  width: Width,
+  is_marked: [Bool; 8],
+  seed: u64,
+) {
+  var sheet = typed_sheet(width, seed)
+  first = each(0..4)
+  for row in first..each(first + 1..=4) {
+    for column in 0..width {
+      if is_marked[column] { sheet[row][column] = Mark.ditto.written }
+    }
+  }
+
+  expect_no_silent_loss(sheet)
 }
