@@ -1,6 +1,10 @@
 # Notes
 
 ## Open questions
+- **Should ditto marks in three or more columns stop the run too?** Two rows such as
+  `B,",",",0.05,70` are valid CSV for one row, and no cell of it has a row's commas. Such cells have
+  to be read as CSV, and no row may be left out unannounced, so the run warns and goes on. The class
+  may then be wrong, and the exit code doesn't show it.
 - **Does a sample that's 100% finer than 1 mm span the 2 mm cutoff?** Its value at 2 mm can only be
   100%, but the spec refuses measurements that don't span the cutoffs, so it's refused. The same
   goes for 0% at a size above the clay cutoff. Adding the row for the cutoff gets it accepted.
@@ -37,7 +41,7 @@
 - One bad row refuses its whole sample, and only the first reason is given.
 - A row with no sample name or the wrong number of cells stops the run before any output, since it
   can't be pinned on one sample. A row of only spaces and commas is skipped, wherever it is.
-- The limit on a quoted cell's commas covers the headings too, and a lone CR counts as a line's end.
+- The checks for a hidden row cover the headings too, and a lone CR counts as a line's end.
 - Headings may be in any case and order. Only the three that are used mustn't be repeated.
 - A percentage may end in `%`. Decimal commas aren't read.
 - In a class's name, any run of spaces, of any kind, counts as one plain space.

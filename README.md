@@ -41,6 +41,11 @@ separate the headings may be hiding a row, so it stops the run, with the line on
 begins. That limits a real note too: under four headings, a note of several lines can have at most
 two commas. A note of one line can have any number.
 
+Ditto marks in three or more columns can hide a row without any one cell having that many commas.
+That file is read as CSV, but you get a warning on standard error wherever two lines that each have
+a row's commas were read as one row. Neither check is sure to notice a line that also has too few
+cells.
+
 ## The scheme
 The scheme file has the three size cutoffs, in millimeters, and the class table. [usda.txt](usda.txt)
 is the whole USDA system, and has lines like these:

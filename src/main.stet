@@ -46,17 +46,22 @@ fn run(options: Options) {
 
   file = if options.file is some(named) { named.file() } else { none }
   file_name = file?.text() else "standard input"
-  batch = samples.read(read_text(file?.path(), file_name)) catch samples.BadFile(e) {
+  sheet = samples.read(read_text(file?.path(), file_name)) catch samples.BadFile(e) {
     fail bad_file(file_name, e.message)
   }
 
-  results = Report.of(batch, scheme, options.decimals)
+  // These come first, so that a closed pipe can't lose them.
+  for warning in sheet.warnings {
+    Log.line("soil-texture: warning: {system.unquoted_line(warning)}")
+  }
+
+  results = Report.of(sheet.samples, scheme, options.decimals)
   io.with_stdout(print => print(results.text)) catch e {
     fail Failure { exit_code: output_lost, message: "the output is incomplete: {e.text()}" }
   }
 
   if results.refused > 0 {
-    message = "refused {results.refused.with_commas()} of {batch.size.with_noun("sample")}"
+    message = "refused {results.refused.with_commas()} of {sheet.samples.size.with_noun("sample")}"
     fail Failure { exit_code: some_refused, message }
   }
 }

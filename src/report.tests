@@ -5,7 +5,7 @@ import ./numbers { Number }
 
 fn report_of(rows: [Text]) -> Text {
   text = "sample,diameter_mm,percent_finer\n" + rows.join("\n")
-  Report.of(samples.read(text), usda(), 1).text
+  Report.of(samples.read(text).samples, usda(), 1).text
 }
 
 type Spelling = plain | padded | exponent | signed

@@ -13,6 +13,9 @@ pub BadRow is Shown {
   fn text(self) -> Text { "line {@line}: {@problem}" }
 }
 
+// The samples are in the order of their first rows. A warning changes none of them.
+pub data Sheet { samples: List<Sample>, warnings: List<Text> }
+
 // A mistake that can't be pinned on one sample.
 pub data BadFile { message: Text }
 
@@ -22,8 +25,7 @@ table Column | heading: Str {
   finer      | "percent_finer"
 }
 
-// The samples are in the order of their first rows.
-pub fn read(text: Str) -> List<Sample> {
+pub fn read(text: Str) -> Sheet {
   read_rows(text) catch csv.ParseError(e) {
     fail BadFile { message: "line {e.line}: {e.kind.message()}" }
   }
@@ -33,9 +35,9 @@ pub fn read(text: Str) -> List<Sample> {
 data Layout { positions: List<Size>, width: Size }
 
 // Only the columns that are used need headings of their own.
-fn read_layout(edit reader: csv.Reader) -> Layout {
+fn read_layout(edit reader: csv.Reader, edit warnings: List<Text>) -> Layout {
   headings: List<Text> = if next_row(edit reader) {
-    refuse_hidden_row(reader, reader.row.size)
+    check_for_hidden_row(reader, reader.row.size, edit warnings)
     reader.row.map(cell => unicode.trim(cell).lower_ascii())
   } else {
     []
@@ -66,22 +68,30 @@ const line_ends = ascii_set("\r\n")
 
 // A lone quote on each of two rows, such as a ditto mark, is valid CSV for one cell of two lines.
 // The file can't say which was meant, so a cell that has room for a row is refused.
-fn refuse_hidden_row(reader: csv.Reader, width: Size) {
+fn check_for_hidden_row(reader: csv.Reader, width: Size, edit warnings: List<Text>) {
+  if not reader.row.any(cell => has_line_end(cell)) { return }
+
+  doubt = "line {reader.line}: a quote may be hiding a row"
   if reader.row.any(cell => has_line_end(cell) and has_row_of_commas(cell, width)) {
-    problem = "a quote may be hiding a row: a cell runs over a line's end and has a row's commas"
-    fail BadFile { message: "line {reader.line}: {problem}" }
+    fail BadFile { message: "{doubt}: a cell runs over a line's end and has a row's commas" }
+  }
+
+  // Ditto marks in three or more columns share the hidden commas out among several cells.
+  lines = reader.row.join(",")
+  if lines.split_in(line_ends).count(line => has_row_of_commas(line, width)) > 1 {
+    warnings.push("{doubt}: several lines that each have a row's commas were read as one")
   }
 }
 
 fn has_line_end(text: Str) -> Bool { text.find_in(line_ends) is not none }
 fn has_row_of_commas(text: Str, width: Size) -> Bool { text.count(",") >= width - 1 }
 
-fn read_rows(text: Str) -> List<Sample> {
+fn read_rows(text: Str) -> Sheet {
   // A reader that knew the headings would refuse a blank row for having too few cells.
-  var reader = csv.reader(text, ','), samples = Map<Text, Sample>()
-  layout = read_layout(edit reader)
+  var reader = csv.reader(text, ','), samples = Map<Text, Sample>(), warnings = List<Text>()
+  layout = read_layout(edit reader, edit warnings)
   while next_row(edit reader) {
-    refuse_hidden_row(reader, layout.width)
+    check_for_hidden_row(reader, layout.width, edit warnings)
     if reader.row.size != layout.width {
       fail csv.ParseError { line: reader.line, kind: :wrong_cell_count }
     }
@@ -100,7 +110,7 @@ fn read_rows(text: Str) -> List<Sample> {
     sample.measurements.push(measurement)
   }
 
-  samples.values()
+  Sheet { samples: samples.values(), warnings }
 }
 
 fn read_measurement(reader: csv.Reader, layout: Layout) -> Measurement {

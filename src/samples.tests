@@ -9,12 +9,12 @@ fn file_problem(text: Str) -> Text {
 }
 
 fn row_problem(rows: Str) -> Text {
-  bad_row = read(header + rows)[0].first_bad_row else return "none"
+  bad_row = read(header + rows).samples[0].first_bad_row else return "none"
   "{bad_row}"
 }
 
 test "rows are grouped by sample, wherever they are" {
-  expect read(header + "B,2,100\nA,2,90\n B ,0.05, 40 %\n") == [
+  expect read(header + "B,2,100\nA,2,90\n B ,0.05, 40 %\n").samples == [
     Sample { name: "B", measurements: [measurement("2:100"), measurement("0.05:40")] },
     Sample { name: "A", measurements: [measurement("2:90")] },
   ]
@@ -23,13 +23,14 @@ test "rows are grouped by sample, wherever they are" {
 test "names are trimmed, but their case and their inner spaces matter" {
   batch =
     read(header + "A,2,1\na,2,2\n\u{a0}A\t,2,3\npit 1,2,4\npit1,2,5\npit  1,2,6\n1,2,7\n01,2,8\n")
-  expect batch.map(sample => sample.name).join("|") == "A|a|pit 1|pit1|pit  1|1|01"
+  expect batch.samples.map(sample => sample.name).join("|") == "A|a|pit 1|pit1|pit  1|1|01"
 }
 
 test "a spreadsheet's export is read" {
   text =
     "\u{feff}Percent_Finer,lab, Sample ,diameter_mm,,\r\n,,,,,\r\n5,x,\"pit 1, top\",2E-03,,\r\n"
-  expect read(text) == [Sample { name: "pit 1, top", measurements: [measurement("0.002:5")] }]
+  expect read(text).samples
+    == [Sample { name: "pit 1, top", measurements: [measurement("0.002:5")] }]
 }
 
 test "a blank row is skipped, however many cells and spaces it has" {
@@ -82,13 +83,23 @@ test "a hidden row is reported where its row begins, and before that row's other
   expect file_problem("\n{headings},\"\nA,2,100,,,\"") == "line 2: {hidden_row}"
 }
 
+test "notes of several lines draw no warning unless two of the lines could be rows" {
+  headings = "site,sample,diameter_mm,percent_finer,note\n"
+  row = each(
+    "\"a, b, c, d, e\",A,2,100,\"f, g, h, i, j\"",
+    "\"north\nfield\",A,2,100,\"wet, dark,\nsticky\"",
+    "\"a, b, c, d, e\",A,2,100,\"wet\nf, g, h, i\"",
+  )
+  expect read(headings + row) == read(header + "A,2,100")
+}
+
 test "the three columns are required, but samples aren't" {
   expect file_problem("") == "the first row has no column called sample"
   expect file_problem("sample,diameter_um,percent_finer")
     == "the first row has no column called diameter_mm"
   expect file_problem("sample,diameter_mm,percent_finer,Percent_Finer")
     == "line 1: two columns have the same name"
-  expect read(each("", "\n", "\u{feff}\r\n") + header).is_empty()
+  expect read(each("", "\n", "\u{feff}\r\n") + header).samples.is_empty()
 }
 
 test "a blank row above the headings is skipped too" {
@@ -157,7 +168,7 @@ test "a sheet's samples don't depend on its columns' order, other columns, paddi
   }
 
   text = if is_from_windows { "\u{feff}" + lines.join("\r\n") } else { lines.join("\n") }
-  expect read(text) == [
+  expect read(text).samples == [
     Sample { name: "B", measurements: [measurement("2:100"), measurement("0.05:40")] },
     Sample { name: "A", measurements: [measurement("2:90")] },
   ]
@@ -186,8 +197,9 @@ fn typed_sheet(width: Width, seed: u64) -> List<List<Text>> {
 
 fn expect_no_silent_loss(sheet: [List<Text>]) {
   batch = read(sheet.map(row => row.join(",")).join(each("\n", "\r\n", "\r"))) catch _ { return }
-  expect batch.any(sample => sample.first_bad_row is not none)
-    or batch.sum(sample => sample.measurements.size) == sheet.size - 1
+  expect batch.warnings.any(warning => warning.contains("a quote may be hiding a row"))
+    or batch.samples.any(sample => sample.first_bad_row is not none)
+    or batch.samples.sum(sample => sample.measurements.size) == sheet.size - 1
 }
 
 test "no row is lost unannounced, whatever quotes a column has" (
