@@ -5,23 +5,6 @@
   `B,",",",0.05,70` are valid CSV for one row, and no cell of it has a row's commas. Such cells have
   to be read as CSV, and no row may be left out unannounced, so the run warns and goes on. The class
   may then be wrong, and the exit code doesn't show it.
-- **Does a sample that's 100% finer than 1 mm span the 2 mm cutoff?** Its value at 2 mm can only be
-  100%, but the spec refuses measurements that don't span the cutoffs, so it's refused. The same
-  goes for 0% at a size above the clay cutoff. Adding the row for the cutoff gets it accepted.
-- **Is a table of plain minimums and maximums enough?** Not for the USDA triangle, where sand and
-  loamy sand have sloping edges, so a bound may also be a sum such as `silt + 1.5 * clay < 15`. The
-  rough ranges that textbooks print overlap each other, and a table of those is refused.
-- **Should names that differ only in case be the same?** They aren't, since a lab's `A` and `a` may
-  be two samples. So a row that's mistyped as `b` is left out of `B`, which can still get a class,
-  and a different one. The only sign is an extra sample `b`, which is refused. That goes too for
-  names that only look alike, such as the two ways to encode `é`. In the table, `Sandy Loam` on one
-  line and `sandy loam` on another are two classes, with no warning. The alternatives are to merge
-  such names, or to refuse a file that has both.
-- **Should a stray quote in an unused column stop the run?** A sieve that's noted as `3/8"`, in a
-  cell that isn't itself in quotes, makes the CSV invalid, so the file is refused with that line's
-  number. Allowing it would help with files typed by hand, but could hide a cell that was split.
-- **Is usda.txt right?** It agrees with a second version of the rules, in the tests, but
-  nobody has compared either with a published copy.
 
 ## Rules that must always hold
 1. Every valid sample gets exactly one class, and its shares are within that class's bounds.
@@ -34,9 +17,13 @@
 6. A sample whose measurements contradict each other, or don't span the cutoffs, is refused with a
    reason, and no other sample is affected.
 7. No row of measurements is left out of the results without my being told.
+8. A sample that has reached 100% or 0% spans the cutoffs beyond, and gets exactly the result that it
+   would with their rows written out. Any other sample that doesn't reach them is refused.
 
 ## Other rules
 - Samples are printed in the order of their first rows. Names are trimmed, and their case matters.
+- Warnings come before the results, and those about names are in the order of the later name's first
+  row. A run that's stopped by a file that can't be used gives none.
 - A diameter may be repeated within a sample only with the same percentage.
 - One bad row refuses its whole sample, and only the first reason is given.
 - A row with no sample name or the wrong number of cells stops the run before any output, since it

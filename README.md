@@ -35,6 +35,9 @@ and 30 after, so `0.05`, `.050` and `5e-2` are the same. A sample is refused if 
 unreadable or out of range, if its measurements contradict each other, if they don't reach both the
 clay and the sand cutoff, or if it's all gravel.
 
+A cell that holds a quote has to be in quotes itself, with that quote doubled, so write a `3/8"`
+sieve as `"3/8"""`. A bare one stops the run, even in a column that's ignored.
+
 Don't use `"` as a ditto mark, since CSV reads everything from one quote to the next as a single
 cell. A quoted cell, in any column, that runs over a line's end and holds at least as many commas as
 separate the headings may be hiding a row, so it stops the run, with the line on which its row
@@ -54,9 +57,12 @@ is the whole USDA system, and has lines like these:
     class loam:       7 <= clay < 27, 28 <= silt < 50, sand <= 52
     class loamy sand: silt + 1.5 * clay >= 15, silt + 2 * clay < 30
 
-A soil has to meet all the conditions on a line, and a class may have several lines, if its name is
-in the same case on each. `#` starts a comment. A table that leaves any soil without a class, or in
-which two classes share more than an edge or a corner, is refused with an example of such a soil.
+**usda.txt hasn't been compared with a published copy.**
+
+A soil has to meet all the conditions on a line, and a class may have several lines. Names that
+differ in case are two classes. `#` starts a comment. A table that leaves any soil without a class,
+or in which two classes share more than an edge or a corner, as the rough ranges in textbooks do, is
+refused with an example of such a soil.
 
 ## The tie rule
 **A sample on a boundary or corner goes to the first class in the table whose conditions it meets.**
