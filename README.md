@@ -35,6 +35,11 @@ and 30 after, so `0.05`, `.050` and `5e-2` are the same. A sample is refused if 
 unreadable or out of range, if its measurements contradict each other, if they don't reach both the
 clay and the sand cutoff, or if it's all gravel.
 
+You can stop sieving once everything passes. If a sample's largest diameter has exactly 100% finer,
+so has every cutoff above it, and if its smallest has exactly 0%, so has every cutoff below it.
+Nothing else is extended, so 99.9% at 1 mm doesn't reach the sand cutoff. A sample with 0% at or
+above the sand cutoff is all gravel.
+
 A cell that holds a quote has to be in quotes itself, with that quote doubled, so write a `3/8"`
 sieve as `"3/8"""`. A bare one stops the run, even in a column that's ignored.
 

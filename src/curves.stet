@@ -66,17 +66,39 @@ pub proof fn order_is_ignored(a: [Measurement], b: [Measurement]) {
   claim if Curve.of(a) returns one and Curve.of(b) returns other { one == other }
 }
 
+// A curve that has come down to 0% stays there at every smaller size, and one that has come up to
+// 100% stays there at every larger size.
+pub spec fn reaches_down_to(points: [Measurement], size: Diameter) -> Bool {
+  any point in points { point.diameter.units <= size.units or point.finer.units == 0 }
+}
+
+pub spec fn reaches_up_to(points: [Measurement], size: Diameter) -> Bool {
+  any point in points {
+    point.diameter.units >= size.units or point.finer == numbers.hundred
+  }
+}
+
+// Whether a row lies beyond an end of the curve that's at 100% or 0%, and has that percentage too.
+pub spec fn is_implied(points: [Measurement], row: Measurement) -> Bool {
+  is_above = every point in points { point.diameter.units < row.diameter.units }
+  is_below = every point in points { point.diameter.units > row.diameter.units }
+  (any point in points { point.finer == row.finer })
+    and ((is_above and row.finer == numbers.hundred) or (is_below and row.finer.units == 0))
+}
+
 // The nearest measurements on each side of a cutoff. If the cutoff was measured, both are at it.
+// So are both if it's beyond an end that has reached 100% or 0%, as if its row had been written.
 pub data Bracket { below: Measurement, above: Measurement }
 
 pub fn Curve.bracket(self, cutoff: Diameter) -> Bracket {
-  claim succeeds
-    == ((any point in @points { point.diameter.units <= cutoff.units })
-      and (any point in @points { point.diameter.units >= cutoff.units }))
+  claim succeeds == (reaches_down_to(@points, cutoff) and reaches_up_to(@points, cutoff))
   claim if succeeds {
-    @points.has(result.below)
-      and @points.has(result.above)
-      and result.below.diameter.units <= cutoff.units <= result.above.diameter.units
+    result.below.diameter.units <= cutoff.units <= result.above.diameter.units
+  }
+
+  claim if succeeds {
+    (@points.has(result.below) and @points.has(result.above))
+      or (result.below == result.above and is_implied(@points, result.below))
   }
 
   claim if succeeds {
@@ -89,8 +111,18 @@ pub fn Curve.bracket(self, cutoff: Diameter) -> Bracket {
 
   smaller = @points.filter(point => point.diameter.units <= cutoff.units)
   larger = @points.filter(point => point.diameter.units >= cutoff.units)
-  below = smaller.max_by(point => point.diameter.units)
-    else fail NotSpanned { cutoff, side: :below }
-  above = larger.min_by(point => point.diameter.units) else fail NotSpanned { cutoff, side: :above }
-  Bracket { below, above }
+  nearest_below = smaller.max_by(point => point.diameter.units)
+  nearest_above = larger.min_by(point => point.diameter.units)
+  match (nearest_below, nearest_above) {
+    (some(below), some(above)) => Bracket { below, above }
+    (some(largest), none) if largest.finer == numbers.hundred => Bracket.at(cutoff, largest.finer)
+    (none, some(smallest)) if smallest.finer.units == 0 => Bracket.at(cutoff, smallest.finer)
+    (none, _) => fail NotSpanned { cutoff, side: :below }
+    (_, none) => fail NotSpanned { cutoff, side: :above }
+  }
+}
+
+fn Bracket.at(diameter: Diameter, finer: Percent) -> Bracket {
+  point = Measurement { diameter, finer }
+  Bracket { below: point, above: point }
 }

@@ -24,8 +24,18 @@ test "a cutoff is bracketed by its nearest neighbors" {
     == Bracket { below: measurement("2:100"), above: measurement("2:100") }
 }
 
-test "nothing is extrapolated, even from 0% or 100%" {
-  expect refusal("0.005:0 1:100", "0.002") == "no measurement at or below the 0.002 mm cutoff"
-  expect refusal("0.005:0 1:100", "2") == "no measurement at or above the 2 mm cutoff"
+test "a curve stays at 0% below its smallest size, and at 100% above its largest" {
+  sample = curve("0.005:0 1:100")
+  expect sample.bracket(Number.read("0.002"))
+    == Bracket { below: measurement("0.002:0"), above: measurement("0.002:0") }
+  expect sample.bracket(Number.read("2"))
+    == Bracket { below: measurement("2:100"), above: measurement("2:100") }
+}
+
+test "nothing else is extended, however close it comes" {
+  expect refusal(each("0.005:1e-30 1:100", "1:100"), "0.002")
+    == "no measurement at or below the 0.002 mm cutoff"
+  expect refusal(each("0.005:0 1:99.{"9".repeat(30)}", "0.005:0"), "2")
+    == "no measurement at or above the 2 mm cutoff"
   expect refusal("", "2") == "no measurement at or below the 2 mm cutoff"
 }

@@ -19,8 +19,7 @@ pub AllGravel is Shown {
 data Fraction { top: Integer, bottom: Integer } where bottom.sign() > 0
 
 pub spec fn spans(points: [Measurement], cutoffs: Cutoffs) -> Bool {
-  (any point in points { point.diameter.units <= cutoffs.clay.units })
-    and (any point in points { point.diameter.units >= cutoffs.sand.units })
+  curves.reaches_down_to(points, cutoffs.clay) and curves.reaches_up_to(points, cutoffs.sand)
 }
 
 pub spec fn is_all_gravel(points: [Measurement], cutoffs: Cutoffs) -> Bool {

@@ -65,7 +65,7 @@ test "on an edge that two classes include, the first in the user's scheme wins" 
 
 test "each refusal has its reason, and the other samples are still classified" with scenarios {
   with_tool(() => {
-    rows = "B,0.002,9\nB,0.05,8\nB,2,99\nC,0.002,9\nC,1,100\nD,0.002,0\nD,2,0\n"
+    rows = "B,0.002,9\nB,0.05,8\nB,2,99\nC,0.002,9\nC,1,99\nD,0.002,0\nD,2,0\n"
       + "E,0.002,9\nE,0.05,n/a\nE,2,100\n"
     expect run_rows(rows + loam) == CommandResult {
       exit_code: 1,
@@ -76,6 +76,42 @@ test "each refusal has its reason, and the other samples are still classified" w
         + "E,,,,,line 10: percent_finer 'n/a' isn't a number\n"
         + "A,40.0,42.7,17.3,loam,\n",
       stderr: "soil-texture: refused 4 of 5 samples\n",
+    }
+  })
+}
+
+test "a curve that has reached 100% or 0% spans the cutoffs beyond it" with scenarios {
+  with_tool(() => {
+    rows = "stopped,0.002,15\nstopped,0.05,70\nstopped,0.425,100\n"
+      + "fine,0.001,40\nfine,0.004,60\nfine,0.02,100\n"
+      + "pure,0.001,100\n"
+      + "dune,0.063,0\ndune,0.25,40\ndune,1,100\n"
+      + "washed,0.025,0\nwashed,0.1,32\nwashed,2,80\n"
+    expect run_rows(rows) == CommandResult {
+      stdout: output_header
+        + "stopped,30.0,55.0,15.0,silt loam,\n"
+        + "fine,0.0,50.0,50.0,silty clay,\n"
+        + "pure,0.0,0.0,100.0,clay,\n"
+        + "dune,100.0,0.0,0.0,sand,\n"
+        + "washed,80.0,20.0,0.0,loamy sand,\n",
+    }
+  })
+}
+
+test "a curve that stops short, falls from 100% or is all gravel is refused" with scenarios {
+  with_tool(() => {
+    rows = "nearly,0.002,15\nnearly,0.05,70\nnearly,1,99.9\n"
+      + "trace,0.005,0.1\ntrace,0.05,10\ntrace,2,100\n"
+      + "stones,4.75,0\nstones,19,100\n"
+      + "falls,0.002,15\nfalls,0.425,100\nfalls,1,98\n"
+    expect run_rows(rows) == CommandResult {
+      exit_code: 1,
+      stdout: output_header
+        + "nearly,,,,,no measurement at or above the 2 mm cutoff\n"
+        + "trace,,,,,no measurement at or below the 0.002 mm cutoff\n"
+        + "stones,,,,,all gravel: nothing is finer than 2 mm\n"
+        + "falls,,,,,100% finer than 0.425 mm contradicts 98% finer than 1 mm\n",
+      stderr: "soil-texture: refused 4 of 4 samples\n",
     }
   })
 }

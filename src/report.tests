@@ -176,6 +176,30 @@ test "each sample gets the row that it would on its own, in the order of first r
   expect report_of(rows) == expected
 }
 
+// Sizes in microns on, between and beyond the cutoffs, and percentages at and beside the ends.
+const sieves = [1, 2, 5, 20, 50, 63, 425, 2000, 4750]
+const amounts = ["0", "0.1", "37", "99.9", "100"]
+type SieveIndex = Int where 0 <= it < sieves.size
+type AmountIndex = Int where 0 <= it < amounts.size
+type Readings = List<(SieveIndex, AmountIndex)> where 1 <= it.size <= 4
+
+test "a sample gets the row that it would with its rows beyond 100% or 0% written out" (
+  readings: Readings,
+) {
+  sizes = readings.map(reading => sieves[reading.0]).sorted()
+  drawn = readings.map(reading => reading.1)
+  percents = each(drawn.sorted(), drawn).map(at => amounts[at])
+  rows = List.filled_by(sizes.size, at => "A,{sizes[at]}e-3,{percents[at]}")
+  last = sizes.size - 1
+  var written_out = copy rows
+  for cutoff in [2, 50, 2000] {
+    if cutoff < sizes[0] and percents[0] == "0" { written_out.push("A,{cutoff}e-3,0") }
+    if cutoff > sizes[last] and percents[last] == "100" { written_out.push("A,{cutoff}e-3,100") }
+  }
+
+  expect report_of(rows) == report_of(written_out)
+}
+
 // Any size and any percentage that can be written, as counts of their last decimal place.
 type SizeUnits = i128 where 1 <= it <= 99_999_999_999_999_999_999_999_999_999_999_999_000
 type PercentUnits = i128 where 1 <= it <= 100_000_000_000_000_000_000_000_000_000_000
