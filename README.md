@@ -88,14 +88,19 @@ They rule out wrong answers, but not that the program stops with an internal err
 
 Proved, for any cutoffs and any table:
 - A sample is refused exactly when it has a bad row, two of its measurements contradict each other,
-  they don't reach both the clay and the sand cutoff, or it's all gravel. Otherwise it gets a class.
-  Two measurements that are named as contradictory are the sample's, and do contradict each other.
+  it's all gravel, or it stops short: of the clay cutoff above 0%, or of the sand cutoff below 100%.
+  Otherwise it gets a class. Two measurements that are named as contradictory are the sample's, and
+  do contradict each other.
+- A sample that has reached 100% or 0% gets a class exactly when it would with the rows for the
+  cutoffs beyond written out, and the same class and shares. That a refusal gives the same reason is
+  only tested.
 - A table that's accepted has a class for every soil, including those on edges and corners. A line
   is refused as impossible only if no soil meets it.
 - The class is that of the first line whose bounds hold the unrounded shares, and equal shares get
   the same class. Neither a sample's name nor the order of its rows changes its shares or its class.
 - The amount at a cutoff lies between the nearest measurements, on the straight line that the
-  computed logarithms give. The shares are those amounts' exact proportions without gravel.
+  computed logarithms give, or else is the 100% or 0% at which the curve ended. The shares are those
+  amounts' exact proportions without gravel.
 - The shares never contradict a measurement. If all three cutoffs were measured, that makes them
   exactly the measured ones.
 - Rounded shares total exactly 100, and each is less than one in the last place from its true value.
@@ -110,6 +115,7 @@ Checked on every call:
 
 Only tested:
 - Reading the numbers, the options and the two files, and so that a number's spelling doesn't matter.
+- That quotes can't hide a whole row without an error or a warning.
 - Grouping rows by name, and that each sample gets the row that it would on its own.
 - Printing the results, which reason is given, and the exit codes.
 - The logarithms' accuracy, and so the precise value of an interpolated share: against plain

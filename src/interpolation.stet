@@ -108,15 +108,50 @@ pub fn mix_of(curve: Curve, cutoffs: Cutoffs) -> Mix {
   mix
 }
 
-// The three cutoffs share a scale, since a tie can depend on ratios at more than one of them.
-fn scale_of(curve: Curve, cutoffs: Cutoffs) -> Scale {
-  var diameters: List<logarithms.Positive> = []
-  for cutoff in [cutoffs.clay, cutoffs.silt, cutoffs.sand] {
-    bracket = curve.bracket(cutoff)
-    diameters.extend([bracket.below.diameter.units, cutoff.units, bracket.above.diameter.units])
+// Whether `full` is `points` with a row added for each cutoff beyond an end at 100% or 0%.
+pub spec fn is_written_out(full: [Measurement], points: [Measurement], cutoffs: Cutoffs) -> Bool {
+  every row: Measurement {
+    size = row.diameter
+    is_at_cutoff = size == cutoffs.clay or size == cutoffs.silt or size == cutoffs.sand
+    full.has(row) == (points.has(row) or (is_at_cutoff and curves.is_implied(points, row)))
+  }
+}
+
+pub proof fn implied_rows_keep_the_verdict(
+  full: [Measurement],
+  short: [Measurement],
+  cutoffs: Cutoffs,
+) {
+  require is_written_out(full, short, cutoffs)
+
+  claim curves.is_consistent(full) == curves.is_consistent(short)
+  claim spans(full, cutoffs) == spans(short, cutoffs)
+  claim is_all_gravel(full, cutoffs) == is_all_gravel(short, cutoffs)
+}
+
+pub proof fn implied_rows_keep_the_mix(full: Curve, short: Curve, cutoffs: Cutoffs) {
+  require is_written_out(full.points, short.points, cutoffs)
+
+  claim if mix_of(full, cutoffs) returns one and mix_of(short, cutoffs) returns other {
+    one == other
   }
 
-  Scale.of(diameters)
+  implied_rows_keep_the_bracket(full, short, cutoffs, cutoffs.clay)
+  implied_rows_keep_the_bracket(full, short, cutoffs, cutoffs.silt)
+  implied_rows_keep_the_bracket(full, short, cutoffs, cutoffs.sand)
+}
+
+// The three cutoffs share a scale, since a tie can depend on ratios at more than one of them.
+fn scale_of(curve: Curve, cutoffs: Cutoffs) -> Scale {
+  Scale.of(
+    sizes_around(cutoffs.clay, curve.bracket(cutoffs.clay))
+      + sizes_around(cutoffs.silt, curve.bracket(cutoffs.silt))
+      + sizes_around(cutoffs.sand, curve.bracket(cutoffs.sand))
+  )
+}
+
+fn sizes_around(cutoff: Diameter, bracket: Bracket) -> List<logarithms.Positive> {
+  [bracket.below.diameter.units, cutoff.units, bracket.above.diameter.units]
 }
 
 spec fn is_between(amount: Fraction, low: Int, high: Int) -> Bool {

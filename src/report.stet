@@ -70,6 +70,28 @@ pub proof fn only_the_measurements_matter(
   curves.order_is_ignored(a.measurements, b.measurements)
 }
 
+// A sample that has reached 100% or 0% gets the result that it would with the rows beyond.
+pub proof fn implied_rows_change_nothing(
+  full: Sample,
+  short: Sample,
+  scheme: Scheme,
+  decimals: Decimals,
+) {
+  require interpolation.is_written_out(full.measurements, short.measurements, scheme.cutoffs)
+  require full.first_bad_row == short.first_bad_row
+
+  claim is_valid(full, scheme.cutoffs) == is_valid(short, scheme.cutoffs)
+  claim if classify(full, scheme, decimals) returns one
+      and classify(short, scheme, decimals) returns other {
+    one == other
+  }
+
+  interpolation.implied_rows_keep_the_verdict(full.measurements, short.measurements, scheme.cutoffs)
+  if Curve.of(full.measurements) returns one and Curve.of(short.measurements) returns other {
+    interpolation.implied_rows_keep_the_mix(one, other, scheme.cutoffs)
+  }
+}
+
 // Names come from other people's files, and mustn't be able to control the terminal.
 fn write_row(edit writer: csv.Writer, cells: [Text]) {
   writer.write_row(cells.map(cell => printf.replace_control_chars(cell)))

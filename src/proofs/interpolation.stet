@@ -58,3 +58,15 @@ proof fn quotient_grows(part: Int, whole: Int, a: Fraction, b: Fraction, low: In
     mul_monotonic(b.top.value(), high * b.bottom.value(), part * a.bottom.value())
   }
 }
+
+proof fn implied_rows_keep_the_bracket(
+  full: Curve,
+  short: Curve,
+  cutoffs: Cutoffs,
+  cutoff: Diameter,
+) {
+  require is_written_out(full.points, short.points, cutoffs)
+  require cutoff == cutoffs.clay or cutoff == cutoffs.silt or cutoff == cutoffs.sand
+
+  claim if full.bracket(cutoff) returns one and short.bracket(cutoff) returns other { one == other }
+}
