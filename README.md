@@ -40,6 +40,12 @@ so has every cutoff above it, and if its smallest has exactly 0%, so has every c
 Nothing else is extended, so 99.9% at 1 mm doesn't reach the sand cutoff. A sample with 0% at or
 above the sand cutoff is all gravel.
 
+Names that differ only in the case of the letters A to Z are separate samples, as the horizons `Ab`
+and `AB` are, but each later one gets a warning on standard error. It doesn't change the output or
+the exit code. Any other mistyped name makes a separate sample, with no warning.
+
+    soil-texture: warning: samples B and b differ only in case
+
 A cell that holds a quote has to be in quotes itself, with that quote doubled, so write a `3/8"`
 sieve as `"3/8"""`. A bare one stops the run, even in a column that's ignored.
 
@@ -117,7 +123,7 @@ Only tested:
 - Reading the numbers, the options and the two files, and so that a number's spelling doesn't matter.
 - That quotes can't hide a whole row without an error or a warning.
 - Grouping rows by name, and that each sample gets the row that it would on its own.
-- Printing the results, which reason is given, and the exit codes.
+- Printing the results, which reason is given, the warnings, and the exit codes.
 - The logarithms' accuracy, and so the precise value of an interpolated share: against plain
   versions in floats, against reference digits, and on exact ties.
 - That no valid sample stops the program, even with the closest or furthest sizes and cutoffs.

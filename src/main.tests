@@ -187,6 +187,28 @@ test "a note may have two lines, many commas or a doubled quote" with scenarios 
   })
 }
 
+test "names that differ only in case stay apart, with a warning" with scenarios {
+  with_tool(() => {
+    rows =
+      "P1 Ab,0.002,17\nP1 Ab,0.05,60\nP1 Ab,2,100\nP1 AB,0.002,27\nP1 AB,0.05,60\nP1 AB,2,100\n"
+    expect run_rows(rows) == CommandResult {
+      stdout: output_header + "P1 Ab,40.0,43.0,17.0,loam,\nP1 AB,40.0,33.0,27.0,clay loam,\n",
+      stderr: "soil-texture: warning: samples P1 Ab and P1 AB differ only in case\n",
+    }
+  })
+}
+
+test "a refused name is warned of too, on one whole line, unless the run stops" with scenarios {
+  with_tool(() => {
+    tail = "1".repeat(2000)
+    rows = "\"B\n\u{1b}{tail}\",2,100\n\"b\n\u{1b}{tail}\",2,n/a\n"
+    expect run_rows(rows).stderr
+      == "soil-texture: warning: samples B\\x0a\\x1b{tail} and b\\x0a\\x1b{tail} differ only in case\n"
+        + "soil-texture: refused 2 of 2 samples\n"
+    expect run_rows(rows + ",2,100") == stopped("standard input: line 6: the sample has no name")
+  })
+}
+
 test "a name can't control a terminal or run in a spreadsheet" with scenarios {
   with_tool(() => {
     expect run_rows(loam.replace("A", "=1\u{1b}")).stdout

@@ -110,7 +110,20 @@ fn read_rows(text: Str) -> Sheet {
     sample.measurements.push(measurement)
   }
 
-  Sheet { samples: samples.values(), warnings }
+  Sheet { samples: samples.values(), warnings: warnings + case_warnings(samples.keys()) }
+}
+
+// Such names stay apart, since Ab and AB are different soil horizons, but one may be a slip.
+fn case_warnings(names: [Text]) -> List<Text> {
+  var earliest_by_lower = Map<Text, Text>(), warnings = List<Text>()
+  for name in names {
+    earliest = earliest_by_lower.get_or_insert(name.lower_ascii(), name)
+    if earliest != name {
+      warnings.push("samples {earliest} and {name} differ only in case")
+    }
+  }
+
+  warnings
 }
 
 fn read_measurement(reader: csv.Reader, layout: Layout) -> Measurement {

@@ -26,6 +26,15 @@ test "names are trimmed, but their case and their inner spaces matter" {
   expect batch.samples.map(sample => sample.name).join("|") == "A|a|pit 1|pit1|pit  1|1|01"
 }
 
+test "each name that differs only in the case of A to Z is paired once with the earliest" {
+  names = ["aB", "x", "Ab", " Ab ", "X", "AB", "aB", "Ab", "é", "É", "a B", "[", "\{"]
+  expect read(header + names.map(name => "{name},2,100\n").join("")).warnings == [
+    "samples aB and Ab differ only in case",
+    "samples x and X differ only in case",
+    "samples aB and AB differ only in case",
+  ]
+}
+
 test "a spreadsheet's export is read" {
   text =
     "\u{feff}Percent_Finer,lab, Sample ,diameter_mm,,\r\n,,,,,\r\n5,x,\"pit 1, top\",2E-03,,\r\n"
