@@ -88,8 +88,8 @@ pub fn mix_of(curve: Curve, cutoffs: Cutoffs) -> Mix {
   // Each amount lies between its neighbors, so it's in order with all the other measurements too.
   prove agrees_with(mix, curve.points, cutoffs) by {
     neighbors_are_enough(up_to_clay, curve, cutoffs.clay, clay)
-    neighbors_are_enough(up_to_silt, curve, cutoffs.silt, silt)
-    neighbors_are_enough(up_to_sand, curve, cutoffs.sand, sand)
+    neighbors_are_enough(up_to_silt, curve, cutoffs.silt, silt)  // The same holds for the silt,
+    neighbors_are_enough(up_to_sand, curve, cutoffs.sand, sand)  // and for the sand.
     points = curve.points
     fines = mix.clay.value() + mix.silt.value()
     total = fines + mix.sand.value()

@@ -134,6 +134,7 @@ fn roundings(mix: Mix, whole: Integer) -> List<Mix> {
 
     for silt_at, silt in silts {
       for clay_at, clay in clays {
+        // The prover can do without this one, but only after a long search.
         invariant are_roundings(candidates, mix, whole.value())
         invariant has_each_choice(candidates, sands[..sand_at], silts, clays, whole.value())
         invariant has_each_choice(candidates, [sand], silts[..silt_at], clays, whole.value())

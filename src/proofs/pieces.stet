@@ -144,7 +144,6 @@ proof fn has_opposite(corners: [Mix], at: Int, bound: Bound, soil: Mix) {
   // A line from the corner through the soil leaves the loop between b and c.
   a = corners[at]
   previous = if at > 0 { at - 1 } else { corners.size - 1 }
-  turn_reverses(a, a, soil)
   far = end_of_run(corners.map(corner => turn(a, corner, soil) >= 0), at, previous)
   b = corners[far]
   c = following(corners, far)
