@@ -17,8 +17,8 @@
 6. A sample whose measurements contradict each other, or don't span the cutoffs, is refused with a
    reason, and no other sample is affected.
 7. No row of measurements is left out of the results without my being told.
-8. A sample that has reached 100% or 0% spans the cutoffs beyond, and gets exactly the result that it
-   would with their rows written out. Any other sample that doesn't reach them is refused.
+8. A sample that has reached 100% or 0% spans the cutoffs beyond, and gets exactly the result that
+   it would with their rows written out. Any other sample that doesn't reach them is refused.
 
 ## Other rules
 - Samples are printed in the order of their first rows. Names are trimmed, and their case matters.

@@ -121,7 +121,7 @@ Checked on every call:
 
 Only tested:
 - Reading the numbers, the options and the two files, and so that a number's spelling doesn't matter.
-- That quotes can't hide a whole row without an error or a warning.
+- That quotes can't hide a row that has all its cells without an error or a warning.
 - Grouping rows by name, and that each sample gets the row that it would on its own.
 - Printing the results, which reason is given, the warnings, and the exit codes.
 - The logarithms' accuracy, and so the precise value of an interpolated share: against plain
