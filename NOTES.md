@@ -1,10 +1,11 @@
 # Notes
 
 ## Open questions
-- **Should ditto marks in three or more columns stop the run too?** Two rows such as
-  `B,",",",0.05,70` are valid CSV for one row, and no cell of it has a row's commas. Such cells have
-  to be read as CSV, and no row may be left out unannounced, so the run warns and goes on. The class
-  may then be wrong, and the exit code doesn't show it.
+- **Should a size in some other unit stop a `--wide` run too?** `passing 75 microns` and `No. 200`
+  have no `<`, `>` or known unit, so they're ignored as the ticket says. In a sheet of percent finer,
+  the sample is then interpolated without that column, and nothing says so.
+- **Should a heading such as `pH (<2 mm)` be read as a size?** It has the form of one, so it is. Its
+  cells then usually contradict the others or overlap a fraction, but they needn't.
 
 ## Rules that must always hold
 1. Every valid sample gets exactly one class, and its shares are within that class's bounds.
@@ -16,20 +17,32 @@
    printed class.
 6. A sample whose measurements contradict each other, or don't span the cutoffs, is refused with a
    reason, and no other sample is affected.
-7. No row of measurements is left out of the results without my being told.
+7. No row of measurements, and no size column, is left out of the results without my being told.
 8. A sample that has reached 100% or 0% spans the cutoffs beyond, and gets exactly the result that
    it would with their rows written out. Any other sample that doesn't reach them is refused.
+9. A row of a wide sheet gets exactly the shares and class that its measurements would get if
+   written one to a row, whatever its units and the order of its columns.
+10. Adding up and scaling fractions is exact, so it never moves a sample off a boundary.
 
 ## Other rules
 - Samples are printed in the order of their first rows. Names are trimmed, and their case matters.
-- Warnings come before the results, and those about names are in the order of the later name's first
-  row. A run that's stopped by a file that can't be used gives none.
+- Warnings come before the results, in the order of the later name's first row. A run that's stopped
+  by a file that can't be used gives none.
 - A diameter may be repeated within a sample only with the same percentage.
 - One bad row refuses its whole sample, and only the first reason is given.
 - A row with no sample name or the wrong number of cells stops the run before any output, since it
   can't be pinned on one sample. A row of only spaces and commas is skipped, wherever it is.
 - The checks for a hidden row cover the headings too, and a lone CR counts as a line's end.
-- Headings may be in any case and order. Only the three that are used mustn't be repeated.
+- Headings may be in any case and order. Only the three that are used mustn't be repeated, or with
+  `--wide` only `sample`. Two columns of percent finer for one size are a repeated diameter.
+- A range from 0, in either order, counts as a `<` in deciding which kind a wide sheet is.
+- A size in microns with more than 27 decimal places stops the run, since it can't be written in
+  millimeters and mustn't be rounded.
+- A point just before a range's first digit belongs to the size if it can, and else to the label.
+- A heading holds a number with a unit even if a hyphen, an underscore or an opening bracket comes
+  between them, as in `passing 2 (mm)`, unless the number ends a word, as in `D50 (mm)`. A unit is a
+  whole word, so `10 mmol` has none.
+- In a wide sheet, a cell of only spaces is empty, and one of only `%` is unreadable.
 - A percentage may end in `%`. Decimal commas aren't read.
 - In a class's name, any run of spaces, of any kind, counts as one plain space.
 - A line of the class table that no soil can meet is refused, as a likely typing mistake.
