@@ -56,9 +56,8 @@ begins. That limits a real note too: under four headings, a note of several line
 two commas. A note of one line can have any number.
 
 Ditto marks in three or more columns can hide a row without any one cell having that many commas.
-That file is read as CSV, but you get a warning on standard error wherever two lines that each have
-a row's commas were read as one row. Neither check is sure to notice a line that also has too few
-cells.
+So the run also stops wherever two lines that each have a row's commas were read as one row. Neither
+check is sure to notice a line that also has too few cells.
 
 ## The scheme
 The scheme file has the three size cutoffs, in millimeters, and the class table. [usda.txt](usda.txt)
@@ -121,7 +120,7 @@ Checked on every call:
 
 Only tested:
 - Reading the numbers, the options and the two files, and so that a number's spelling doesn't matter.
-- That quotes can't hide a row that has all its cells without an error or a warning.
+- That quotes can't hide a row that has all its cells without an error.
 - Grouping rows by name, and that each sample gets the row that it would on its own.
 - Printing the results, which reason is given, the warnings, and the exit codes.
 - The logarithms' accuracy, and so the precise value of an interpolated share: against plain

@@ -161,7 +161,7 @@ test "ditto marks that hide a row stop the run" with scenarios {
   })
 }
 
-test "ditto marks in three columns are read as CSV, but with a warning" with scenarios {
+test "ditto marks in three columns stop the run too" with scenarios {
   with_tool(() => {
     input = """
       sample,site,date,by,diameter_mm,percent_finer
@@ -170,11 +170,17 @@ test "ditto marks in three columns are read as CSV, but with a warning" with sce
       B,",",",0.25,72
       B,north,2 May,JS,2,100
       """
-    expect run_command("-s usda.txt", input: input) == CommandResult {
-      stdout: output_header + "B,47.0,38.0,15.0,loam,\n",
-      stderr: "soil-texture: warning: line 3: a quote may be hiding a row: "
-        + "several lines that each have a row's commas were read as one\n",
-    }
+    problem =
+      "a quote may be hiding a row: several lines that each have a row's commas were read as one"
+    expect run_command("-s usda.txt", input: input) == stopped("standard input: line 3: {problem}")
+    other = """
+      sample,site,by,date,diameter_mm,percent_finer
+      B,x,y,z,0.002,15
+      B,",",",0.02,40
+      B,",",",0.05,70
+      B,x,y,z,2,100
+      """
+    expect run_command("-s usda.txt", input: other) == stopped("standard input: line 3: {problem}")
   })
 }
 

@@ -35,9 +35,9 @@ pub fn read(text: Str) -> Sheet {
 data Layout { positions: List<Size>, width: Size }
 
 // Only the columns that are used need headings of their own.
-fn read_layout(edit reader: csv.Reader, edit warnings: List<Text>) -> Layout {
+fn read_layout(edit reader: csv.Reader) -> Layout {
   headings: List<Text> = if next_row(edit reader) {
-    check_for_hidden_row(reader, reader.row.size, edit warnings)
+    check_for_hidden_row(reader, reader.row.size)
     reader.row.map(cell => unicode.trim(cell).lower_ascii())
   } else {
     []
@@ -68,7 +68,7 @@ const line_ends = ascii_set("\r\n")
 
 // A lone quote on each of two rows, such as a ditto mark, is valid CSV for one cell of two lines.
 // The file can't say which was meant, so a cell that has room for a row is refused.
-fn check_for_hidden_row(reader: csv.Reader, width: Size, edit warnings: List<Text>) {
+fn check_for_hidden_row(reader: csv.Reader, width: Size) {
   if not reader.row.any(cell => has_line_end(cell)) { return }
 
   doubt = "line {reader.line}: a quote may be hiding a row"
@@ -79,7 +79,9 @@ fn check_for_hidden_row(reader: csv.Reader, width: Size, edit warnings: List<Tex
   // Ditto marks in three or more columns share the hidden commas out among several cells.
   lines = reader.row.join(",")
   if lines.split_in(line_ends).count(line => has_row_of_commas(line, width)) > 1 {
-    warnings.push("{doubt}: several lines that each have a row's commas were read as one")
+    fail BadFile {
+      message: "{doubt}: several lines that each have a row's commas were read as one",
+    }
   }
 }
 
@@ -88,10 +90,10 @@ fn has_row_of_commas(text: Str, width: Size) -> Bool { text.count(",") >= width 
 
 fn read_rows(text: Str) -> Sheet {
   // A reader that knew the headings would refuse a blank row for having too few cells.
-  var reader = csv.reader(text, ','), samples = Map<Text, Sample>(), warnings = List<Text>()
-  layout = read_layout(edit reader, edit warnings)
+  var reader = csv.reader(text, ','), samples = Map<Text, Sample>()
+  layout = read_layout(edit reader)
   while next_row(edit reader) {
-    check_for_hidden_row(reader, layout.width, edit warnings)
+    check_for_hidden_row(reader, layout.width)
     if reader.row.size != layout.width {
       fail csv.ParseError { line: reader.line, kind: :wrong_cell_count }
     }
@@ -110,7 +112,7 @@ fn read_rows(text: Str) -> Sheet {
     sample.measurements.push(measurement)
   }
 
-  Sheet { samples: samples.values(), warnings: warnings + case_warnings(samples.keys()) }
+  Sheet { samples: samples.values(), warnings: case_warnings(samples.keys()) }
 }
 
 // Such names stay apart, since Ab and AB are different soil horizons, but one may be a slip.

@@ -92,7 +92,7 @@ test "a hidden row is reported where its row begins, and before that row's other
   expect file_problem("\n{headings},\"\nA,2,100,,,\"") == "line 2: {hidden_row}"
 }
 
-test "notes of several lines draw no warning unless two of the lines could be rows" {
+test "notes of several lines are read unless two of the lines could be rows" {
   headings = "site,sample,diameter_mm,percent_finer,note\n"
   row = each(
     "\"a, b, c, d, e\",A,2,100,\"f, g, h, i, j\"",
@@ -206,8 +206,7 @@ fn typed_sheet(width: Width, seed: u64) -> List<List<Text>> {
 
 fn expect_no_silent_loss(sheet: [List<Text>]) {
   batch = read(sheet.map(row => row.join(",")).join(each("\n", "\r\n", "\r"))) catch _ { return }
-  expect batch.warnings.any(warning => warning.contains("a quote may be hiding a row"))
-    or batch.samples.any(sample => sample.first_bad_row is not none)
+  expect batch.samples.any(sample => sample.first_bad_row is not none)
     or batch.samples.sum(sample => sample.measurements.size) == sheet.size - 1
 }
 
