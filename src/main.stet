@@ -4,6 +4,7 @@ import io
 import system
 import ./report { Report }
 import ./rounding { Decimals }
+import ./row_reader
 import ./samples
 import ./schemes
 
@@ -46,7 +47,7 @@ fn run(options: Options) {
 
   file = if options.file is some(named) { named.file() } else { none }
   file_name = file?.text() else "standard input"
-  sheet = samples.read(read_text(file?.path(), file_name)) catch samples.BadFile(e) {
+  sheet = samples.read(read_text(file?.path(), file_name)) catch row_reader.BadFile(e) {
     fail bad_file(file_name, e.message)
   }
 
