@@ -1,0 +1,105 @@
+// Reads the size headings of a wide sheet, such as `Silt (2-63 µm)`.
+import scan
+import unicode
+import ./numbers { Number }
+
+// In millimeters. A `<` heading is from 0, and a `>` heading has no upper size.
+pub data SizeRange { from: Number, to: Number? }
+  where if to is some(upper) { 0 <= from.units < upper.units } else { from.units > 0 }
+
+pub table BadHeading | message: Str {
+  malformed          | "isn't a size above 0 in a form such as <2 um, 2-63 um or >2 mm"
+  too_precise        | "has a size that would have more than 30 decimal places in mm"
+}
+
+table Unit | per_millimeter: Int {
+  mm       | 1
+  um       | 1000
+}
+
+const digits = ascii_set("0123456789")
+const digits_and_point = ascii_set("0123456789.")
+const letters = ascii_set_where(c => c is 'a'..='z')
+const signs = ascii_set("<>")
+const label_ends = ascii_set("0123456789<>")
+const spaces_and_joiners = ascii_set(" -_([")
+
+// Returns none for a column that's to be ignored. It fails for one that may have been meant as a
+// size, since leaving that out could change a class.
+pub fn read(heading: Str) -> SizeRange? {
+  text =
+    unicode.words(heading).join(" ").lower_ascii().replace("\u{b5}", "u").replace("\u{3bc}", "u")
+  if text.find_in(signs) is none
+      and text.get(0) is not some('0'..='9' | '.')
+      and not has_number_with_unit(text) {
+    return none
+  }
+
+  label_end = text.find_in(label_ends) else fail BadHeading.malformed
+
+  // A point begins the size in `silt .002-.05 mm`, but ends the label in `fr.0.002-0.05 mm`.
+  if text[..label_end].ends_with(".") {
+    from_point = read_after_label(text, label_end - 1) catch :malformed { none }
+    if from_point is some(range) { return range }
+  }
+
+  read_after_label(text, label_end)
+}
+
+fn has_number_with_unit(text: Str) -> Bool {
+  var scanner = scan.new(text)
+  loop {
+    _ = scanner.eat_until_one_of(digits)
+    if scanner.is_at_end() { return false }
+
+    // `passing 2 (mm)` is a size, but `d50 (mm)` is a name and its unit.
+    is_in_word = text.get(scanner.offset() - 1) is some('a'..='z')
+    scanner.skip_while(digits_and_point)
+    scanner.skip_while(if is_in_word { " " } else { spaces_and_joiners })
+    if Unit.from_name(scanner.eat_while(letters)) is not none { return true }
+  }
+}
+
+fn read_after_label(text: Str, label_end: Size) -> SizeRange {
+  is_in_brackets = text[..label_end].trim().ends_with("(")
+  rest = if is_in_brackets { text[label_end..].trim_suffix(")").trim() } else { text[label_end..] }
+  unit = Unit.all.first_where(unit => rest.ends_with(unit.name)) else fail BadHeading.malformed
+  sizes = rest.trim_suffix(unit.name)
+  if sizes.strip_prefix(">") is some(size) {
+    from = read_size(size, unit)
+    if from.units == 0 { fail BadHeading.malformed }
+    return SizeRange { from, to: none }
+  }
+
+  (first, second) = if sizes.strip_prefix("<") is some(size) {
+    ("0", size)
+  } else {
+    cut_at_dash(sizes)
+  }
+
+  (one, other) = (read_size(first, unit), read_size(second, unit))
+  if one == other { fail BadHeading.malformed }
+  if one.units < other.units {
+    SizeRange { from: one, to: other }
+  } else {
+    SizeRange { from: other, to: one }
+  }
+}
+
+// A hyphen after an `e` is an exponent's sign, as in `2e-3-5e-2`.
+fn cut_at_dash(range: Str) -> (Str, Str) {
+  if range.cut_text("\u{2013}") is (first, some(second)) { return (first, second) }
+  for at in 1..range.size {
+    if range[at] == '-' and range[at - 1] != 'e' { return (range[..at], range[at + 1..]) }
+  }
+
+  fail BadHeading.malformed
+}
+
+// Returns millimeters. A size is never rounded, which could move it onto a cutoff.
+fn read_size(text: Str, unit: Unit) -> Number {
+  size = Number.read(text.trim()) catch _ { fail BadHeading.malformed }
+  if size.units < 0 { fail BadHeading.malformed }
+  if size.units % unit.per_millimeter != 0 { fail BadHeading.too_precise }
+  Number { units: size.units / unit.per_millimeter }
+}
