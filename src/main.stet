@@ -1,4 +1,4 @@
-// soil-texture --scheme FILE [--decimals N] [SAMPLES]
+// soil-texture --scheme FILE [--decimals N] [--wide] [SAMPLES]
 import cli
 import io
 import system
@@ -7,6 +7,7 @@ import ./rounding { Decimals }
 import ./row_reader
 import ./samples
 import ./schemes
+import ./wide
 
 // Finds each soil sample's shares of sand, silt and clay, and its texture class. SAMPLES is a CSV
 // file with the columns sample, diameter_mm and percent_finer, or else standard input is read.
@@ -15,6 +16,7 @@ data Options {
   file: cli.FileOrDash?,
   scheme: cli.File,        // the size cutoffs and the class table, such as usda.txt
   decimals: Decimals = 1,  // decimal places to show
+  wide: Bool,              // read a row for each sample, with columns such as <2um or 2-63um
 }
 
 Options is cli.Cli {
@@ -47,7 +49,12 @@ fn run(options: Options) {
 
   file = if options.file is some(named) { named.file() } else { none }
   file_name = file?.text() else "standard input"
-  sheet = samples.read(read_text(file?.path(), file_name)) catch row_reader.BadFile(e) {
+  text = read_text(file?.path(), file_name)
+  sheet = (if options.wide {
+    wide.read(text)
+  } else {
+    samples.read(text)
+  }) catch row_reader.BadFile(e) {
     fail bad_file(file_name, e.message)
   }
 

@@ -16,6 +16,8 @@ fn with_tool(scene: fn()) {
 
 fn run_rows(rows: Str) -> CommandResult { run_command("-s usda.txt", input: input_header + rows) }
 
+fn run_wide(input: Str) -> CommandResult { run_command("-s usda.txt --wide", input: input) }
+
 fn stopped(message: Str) -> CommandResult {
   CommandResult { exit_code: 2, stderr: "soil-texture: {message}\n" }
 }
@@ -227,5 +229,37 @@ test "a reader that goes away ends the tool with 141" with scenarios {
     process = start_command("-s usda.txt in.csv")
     process.close_output()
     expect process.wait_for_exit(1m) == 141
+  })
+}
+
+test "a wide sheet of percent finer gives a row for each of its rows" with scenarios {
+  with_tool(() => {
+    input = """
+      <2 MM,Sample,CaCO3,<50um,<0.004mm,<1μm,<0.002 mm,<425 um
+      100,A,3,60,,,17,
+      ,B,1,60,30,24,,100
+      100,C,0,30,,,35%,
+      100,D,0,40,,,,90
+      ,E,2,,,,,
+      """
+    expect run_wide(input) == CommandResult {
+      exit_code: 1,
+      stdout: output_header
+        + "A,40.0,43.0,17.0,loam,\n"
+        + "B,40.0,33.0,27.0,clay loam,\n"
+        + "C,,,,,35% finer than 0.002 mm contradicts 30% finer than 0.05 mm\n"
+        + "D,,,,,no measurement at or below the 0.002 mm cutoff\n"
+        + "E,,,,,no measurement at or below the 0.002 mm cutoff\n",
+      stderr: "soil-texture: refused 3 of 5 samples\n",
+    }
+  })
+}
+
+test "a heading that only resembles a size stops the run, and is quoted" with scenarios {
+  with_tool(() => {
+    expect run_wide("sample,<2um,passing 0.075mm,<2mm\nA,20,60,100\n") == stopped(
+      "standard input: the heading 'passing 0.075mm' "
+        + "isn't a size above 0 in a form such as <2 um, 2-63 um or >2 mm"
+    )
   })
 }

@@ -43,7 +43,7 @@ pub fn read(text: Str) -> Sheet {
 }
 
 // Such names stay apart, since Ab and AB are different soil horizons, but one may be a slip.
-fn case_warnings(names: [Text]) -> List<Text> {
+pub fn case_warnings(names: [Text]) -> List<Text> {
   var earliest_by_lower = Map<Text, Text>(), warnings = List<Text>()
   for name in names {
     earliest = earliest_by_lower.get_or_insert(name.lower_ascii(), name)
@@ -65,7 +65,7 @@ fn read_measurement(reader: RowReader, layout: Layout) -> Measurement {
   Measurement { diameter, finer }
 }
 
-fn read_percent(text: Str, heading: Str, line: Int) -> Number {
+pub fn read_percent(text: Str, heading: Str, line: Int) -> Number {
   read_number(unicode.trim(text.trim_suffix("%")), heading, line)
 }
 

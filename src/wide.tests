@@ -1,0 +1,81 @@
+import random
+import ./helpers { measurement }
+
+fn file_problem(text: Str) -> Text {
+  _ = read(text) catch e { return e.message }
+  "none"
+}
+
+fn row_problem(text: Str) -> Text {
+  bad_row = read(text).samples[0].first_bad_row else return "none"
+  "{bad_row}"
+}
+
+test "each row is a sample, with a measurement for each cell that isn't empty" {
+  expect read("<2mm,depth, Sample ,<2um\n100,0-20,A,17 %\n , ,\n\u{a0},x,B,1e1\n90,,A,\n").samples
+    == [
+      Sample { name: "A", measurements: [measurement("2:100"), measurement("0.002:17")] },
+      Sample { name: "B", measurements: [measurement("0.002:10")] },
+      Sample { name: "A", measurements: [measurement("2:90")] },
+    ]
+}
+
+test "ranges from 0 are percent finer, and a repeated size keeps both its columns" {
+  expect read("sample,0-2um,0-2mm,0-2um\nA,17,100,18").samples[0].measurements
+    == [measurement("0.002:17"), measurement("2:100"), measurement("0.002:18")]
+}
+
+test "the leftmost bad cell refuses its sample, with its line and heading" {
+  start = "sample, Sand (<2 MM) ,<2um\n\n"
+  expect row_problem(start + "A,n/a,101") == "line 3: Sand (<2 MM) 'n/a' isn't a number"
+  expect row_problem(start + "A,100.01,n/a") == "line 3: Sand (<2 MM) '100.01' isn't from 0 to 100"
+  expect row_problem(start + "A,,-1%") == "line 3: <2um '-1%' isn't from 0 to 100"
+  expect row_problem(start + "A,100,%") == "line 3: <2um is blank"
+}
+
+test "each later spelling of a name is warned of once, and a repeat isn't" {
+  expect read("sample,<2um\npit,1\npit,2\nPit,3\nPit,x\nPIT,5\npit,6\n").warnings
+    == ["samples pit and Pit differ only in case", "samples pit and PIT differ only in case"]
+}
+
+test "a sheet needs one column of names and a size heading, but no rows" {
+  expect file_problem(each("", "<2um,name")) == "the first row has no column called sample"
+  expect file_problem("sample,<2um,SAMPLE") == "line 1: two columns have the same name"
+  expect file_problem(each("sample", "sample,diameter_mm,percent_finer\nA,2,100"))
+    == "the first row has no size heading, such as <2 um or 2-63 um"
+  expect read("sample,<2um,note,note,,").samples.is_empty()
+}
+
+test "a row that can't be pinned on a sample spoils the file" {
+  expect file_problem("sample,<2um\nA,1\n ,2") == "line 3: the sample has no name"
+  expect file_problem("sample,<2um\n" + each("A", "A,1,5"))
+    == "line 2: a row has a different number of cells than the header"
+  expect file_problem("sample,<2um,sieve\nA,1,3/8\"") == "line 2: an unquoted cell contains a quote"
+}
+
+test "a heading may have two lines" {
+  expect read("sample,\"Clay\n(<2 µm)\",\"Fines\r\n(<2 mm)\"\nA,17,100")
+    == read("sample,<2um,<2mm\nA,17,100")
+}
+
+type Width = Int where 2 <= it <= 8
+
+test "no row is lost unannounced, whichever columns have ditto marks" (
+  width: Width,
+  is_marked: [Bool; 8],
+  seed: u64,
+) {
+  var order = List.filled_by(width, at => at), rng = random.new(seed)
+  rng.shuffle(edit order)
+  first = each(1..4)
+  last = each(first..4)
+  var text = ""
+  for row, start in ["sample,<2um", "A,10", "B,20", "C,30"] {
+    cells = (start + ",note".repeat(width - 2)).split(',').list()
+    typed = order.map(at => if first <= row <= last and is_marked[at] { "\"" } else { cells[at] })
+    text.add(typed.join(",") + "\n")
+  }
+
+  sheet = read(text) catch _ { return }
+  expect sheet.samples.size == 3
+}
