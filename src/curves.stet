@@ -3,8 +3,13 @@ import ./numbers { Number }
 
 pub type Diameter = Number where it.units > 0  // in millimeters
 pub type Percent = Number where 0 <= it.units <= numbers.hundred.units
-pub data Measurement { diameter: Diameter, finer: Percent }
+pub type Amount = Number where it.units >= 0
 
+// `finer` is out of the sample's whole amount. That's 100 for percentages, but a lab's fractions
+// are out of their own total, since dividing by it wouldn't be exact.
+pub data Measurement { diameter: Diameter, finer: Amount }
+
+// Only a contradiction shows these, and only percentages can contradict each other.
 Measurement is Shown {
   fn text(self) -> Text { "{@finer}% finer than {@diameter} mm" }
 }
@@ -31,12 +36,21 @@ pub spec fn is_consistent(measurements: [Measurement]) -> Bool {
   }
 }
 
-pub type Curve { pub readonly points: List<Measurement> }
-  claim is_consistent(@points)
+pub spec fn are_within(points: [Measurement], whole: Amount) -> Bool {
+  every point in points { point.finer.units <= whole.units }
+}
 
-pub fn Curve.of(measurements: [Measurement]) -> Curve {
+pub type Curve { pub readonly points: List<Measurement>, pub readonly whole: Amount }
+  claim is_consistent(@points) and are_within(@points, @whole)
+
+pub fn Curve.of(measurements: [Measurement], whole: Amount) -> Curve {
+  require measurements.all(point => point.finer.units <= whole.units)
+
   claim succeeds == is_consistent(measurements)
-  claim if succeeds { is_permutation(result.points, measurements) }
+  claim if succeeds {
+    is_permutation(result.points, measurements) and result.whole == whole
+  }
+
   claim if succeeds {
     result.points.sorted((a, b) => a.diameter.units < b.diameter.units)
   }
@@ -57,13 +71,13 @@ pub fn Curve.of(measurements: [Measurement]) -> Curve {
     }
   }
 
-  Curve { points }
+  Curve { points, whole }
 }
 
-pub proof fn order_is_ignored(a: [Measurement], b: [Measurement]) {
+pub proof fn order_is_ignored(a: [Measurement], b: [Measurement], whole: Amount) {
   require is_permutation(a, b)
 
-  claim if Curve.of(a) returns one and Curve.of(b) returns other { one == other }
+  claim if Curve.of(a, whole) returns one and Curve.of(b, whole) returns other { one == other }
 }
 
 // A curve that has come down to 0% stays there at every smaller size, and one that has come up to
@@ -72,18 +86,16 @@ pub spec fn reaches_down_to(points: [Measurement], size: Diameter) -> Bool {
   any point in points { point.diameter.units <= size.units or point.finer.units == 0 }
 }
 
-pub spec fn reaches_up_to(points: [Measurement], size: Diameter) -> Bool {
-  any point in points {
-    point.diameter.units >= size.units or point.finer == numbers.hundred
-  }
+pub spec fn reaches_up_to(points: [Measurement], whole: Amount, size: Diameter) -> Bool {
+  any point in points { point.diameter.units >= size.units or point.finer == whole }
 }
 
 // Whether a row lies beyond an end of the curve that's at 100% or 0%, and has that percentage too.
-pub spec fn is_implied(points: [Measurement], row: Measurement) -> Bool {
+pub spec fn is_implied(points: [Measurement], whole: Amount, row: Measurement) -> Bool {
   is_above = every point in points { point.diameter.units < row.diameter.units }
   is_below = every point in points { point.diameter.units > row.diameter.units }
   (any point in points { point.finer == row.finer })
-    and ((is_above and row.finer == numbers.hundred) or (is_below and row.finer.units == 0))
+    and ((is_above and row.finer == whole) or (is_below and row.finer.units == 0))
 }
 
 // The nearest measurements on each side of a cutoff. If the cutoff was measured, both are at it.
@@ -91,14 +103,14 @@ pub spec fn is_implied(points: [Measurement], row: Measurement) -> Bool {
 pub data Bracket { below: Measurement, above: Measurement }
 
 pub fn Curve.bracket(self, cutoff: Diameter) -> Bracket {
-  claim succeeds == (reaches_down_to(@points, cutoff) and reaches_up_to(@points, cutoff))
+  claim succeeds == (reaches_down_to(@points, cutoff) and reaches_up_to(@points, @whole, cutoff))
   claim if succeeds {
     result.below.diameter.units <= cutoff.units <= result.above.diameter.units
   }
 
   claim if succeeds {
     (@points.has(result.below) and @points.has(result.above))
-      or (result.below == result.above and is_implied(@points, result.below))
+      or (result.below == result.above and is_implied(@points, @whole, result.below))
   }
 
   claim if succeeds {
@@ -115,14 +127,14 @@ pub fn Curve.bracket(self, cutoff: Diameter) -> Bracket {
   nearest_above = larger.min_by(point => point.diameter.units)
   match (nearest_below, nearest_above) {
     (some(below), some(above)) => Bracket { below, above }
-    (some(largest), none) if largest.finer == numbers.hundred => Bracket.at(cutoff, largest.finer)
+    (some(largest), none) if largest.finer == @whole => Bracket.at(cutoff, largest.finer)
     (none, some(smallest)) if smallest.finer.units == 0 => Bracket.at(cutoff, smallest.finer)
     (none, _) => fail NotSpanned { cutoff, side: :below }
     (_, none) => fail NotSpanned { cutoff, side: :above }
   }
 }
 
-fn Bracket.at(diameter: Diameter, finer: Percent) -> Bracket {
+fn Bracket.at(diameter: Diameter, finer: Amount) -> Bracket {
   point = Measurement { diameter, finer }
   Bracket { below: point, above: point }
 }

@@ -39,3 +39,10 @@ test "nothing else is extended, however close it comes" {
     == "no measurement at or above the 2 mm cutoff"
   expect refusal("", "2") == "no measurement at or below the 2 mm cutoff"
 }
+
+test "a curve has reached 100% at its own whole amount, and not at 100" {
+  whole = each("99.6", "100.4")
+  expect curve("0.002:10 1:{whole}", whole).bracket(Number.read("2"))
+    == Bracket { below: measurement("2:{whole}"), above: measurement("2:{whole}") }
+  expect curve("0.002:10 1:100", "100.4").bracket(Number.read("2")) fails NotSpanned { .. }
+}

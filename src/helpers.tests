@@ -17,7 +17,9 @@ pub fn measurement(text: Str) -> Measurement {
   Measurement { diameter: Number.read(diameter), finer: Number.read(finer) }
 }
 
-pub fn curve(text: Str) -> Curve { Curve.of(text.words().map(word => measurement(word))) }
+pub fn curve(text: Str, whole: Str = "100") -> Curve {
+  Curve.of(text.words().map(word => measurement(word)), Number.read(whole))
+}
 
 // Reads rows such as "heavy: clay >= 40".
 pub fn rows(lines: [Str]) -> List<Region> {

@@ -2,7 +2,7 @@
 part proofs/interpolation
 
 import big { Integer }
-import ./curves { Bracket, Curve, Diameter, Measurement }
+import ./curves { Amount, Bracket, Curve, Diameter, Measurement }
 import ./logarithms { Scale }
 import ./mixes { Mix }
 
@@ -18,8 +18,8 @@ pub AllGravel is Shown {
 
 data Fraction { top: Integer, bottom: Integer } where bottom.sign() > 0
 
-pub spec fn spans(points: [Measurement], cutoffs: Cutoffs) -> Bool {
-  curves.reaches_down_to(points, cutoffs.clay) and curves.reaches_up_to(points, cutoffs.sand)
+pub spec fn spans(points: [Measurement], whole: Amount, cutoffs: Cutoffs) -> Bool {
+  curves.reaches_down_to(points, cutoffs.clay) and curves.reaches_up_to(points, whole, cutoffs.sand)
 }
 
 pub spec fn is_all_gravel(points: [Measurement], cutoffs: Cutoffs) -> Bool {
@@ -57,8 +57,9 @@ pub spec fn agrees_with(mix: Mix, points: [Measurement], cutoffs: Cutoffs) -> Bo
 }
 
 pub fn mix_of(curve: Curve, cutoffs: Cutoffs) -> Mix {
-  claim (fails curves.NotSpanned) == not spans(curve.points, cutoffs)
-  claim succeeds == (spans(curve.points, cutoffs) and not is_all_gravel(curve.points, cutoffs))
+  claim (fails curves.NotSpanned) == not spans(curve.points, curve.whole, cutoffs)
+  claim succeeds
+    == (spans(curve.points, curve.whole, cutoffs) and not is_all_gravel(curve.points, cutoffs))
 
   // No share contradicts anything that was measured.
   claim if succeeds { agrees_with(result, curve.points, cutoffs) }
@@ -109,28 +110,34 @@ pub fn mix_of(curve: Curve, cutoffs: Cutoffs) -> Mix {
 }
 
 // Whether `full` is `points` with a row added for each cutoff beyond an end at 100% or 0%.
-pub spec fn is_written_out(full: [Measurement], points: [Measurement], cutoffs: Cutoffs) -> Bool {
+pub spec fn is_written_out(
+  full: [Measurement],
+  points: [Measurement],
+  whole: Amount,
+  cutoffs: Cutoffs,
+) -> Bool {
   every row: Measurement {
     size = row.diameter
     is_at_cutoff = size == cutoffs.clay or size == cutoffs.silt or size == cutoffs.sand
-    full.has(row) == (points.has(row) or (is_at_cutoff and curves.is_implied(points, row)))
+    full.has(row) == (points.has(row) or (is_at_cutoff and curves.is_implied(points, whole, row)))
   }
 }
 
 pub proof fn implied_rows_keep_the_verdict(
   full: [Measurement],
   short: [Measurement],
+  whole: Amount,
   cutoffs: Cutoffs,
 ) {
-  require is_written_out(full, short, cutoffs)
+  require is_written_out(full, short, whole, cutoffs), curves.are_within(short, whole)
 
   claim curves.is_consistent(full) == curves.is_consistent(short)
-  claim spans(full, cutoffs) == spans(short, cutoffs)
+  claim spans(full, whole, cutoffs) == spans(short, whole, cutoffs)
   claim is_all_gravel(full, cutoffs) == is_all_gravel(short, cutoffs)
 }
 
 pub proof fn implied_rows_keep_the_mix(full: Curve, short: Curve, cutoffs: Cutoffs) {
-  require is_written_out(full.points, short.points, cutoffs)
+  require is_written_out(full.points, short.points, short.whole, cutoffs), full.whole == short.whole
 
   claim if mix_of(full, cutoffs) returns one and mix_of(short, cutoffs) returns other {
     one == other
@@ -158,7 +165,7 @@ spec fn is_between(amount: Fraction, low: Int, high: Int) -> Bool {
   low * amount.bottom.value() <= amount.top.value() <= high * amount.bottom.value()
 }
 
-// Reads the percentage at a cutoff off the straight line across its bracket, on a log size scale.
+// Reads the amount at a cutoff off the straight line across its bracket, on a log size scale.
 fn finer_than(cutoff: Diameter, bracket: Bracket, scale: Scale) -> Fraction {
   spec below = bracket.below
   spec above = bracket.above

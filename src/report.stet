@@ -14,7 +14,7 @@ pub data Report { text: Text, refused: Size }
 spec fn is_valid(sample: Sample, cutoffs: Cutoffs) -> Bool {
   sample.first_bad_row is none
     and curves.is_consistent(sample.measurements)
-    and interpolation.spans(sample.measurements, cutoffs)
+    and interpolation.spans(sample.measurements, sample.whole, cutoffs)
     and not interpolation.is_all_gravel(sample.measurements, cutoffs)
 }
 
@@ -40,7 +40,7 @@ pub fn Report.of(samples: [Sample], scheme: Scheme, decimals: Decimals) -> Repor
 fn classify(sample: Sample, scheme: Scheme, decimals: Decimals) -> Texture {
   claim succeeds == is_valid(sample, scheme.cutoffs)
   claim if succeeds {
-    mix = interpolation.mix_of(Curve.of(sample.measurements), scheme.cutoffs)
+    mix = interpolation.mix_of(Curve.of(sample.measurements, sample.whole), scheme.cutoffs)
     interpolation.agrees_with(mix, sample.measurements, scheme.cutoffs)
       and result.shares.show(mix, decimals)
       and result.shares == rounding.round(mix, scheme.classes.regions, decimals)
@@ -49,7 +49,7 @@ fn classify(sample: Sample, scheme: Scheme, decimals: Decimals) -> Texture {
   }
 
   if sample.first_bad_row is some(bad_row) { fail bad_row }
-  mix = interpolation.mix_of(Curve.of(sample.measurements), scheme.cutoffs)
+  mix = interpolation.mix_of(Curve.of(sample.measurements, sample.whole), scheme.cutoffs)
   scheme.classes.classify(mix, decimals)
 }
 
@@ -60,14 +60,14 @@ pub proof fn only_the_measurements_matter(
   scheme: Scheme,
   decimals: Decimals,
 ) {
-  require is_permutation(a.measurements, b.measurements)
+  require is_permutation(a.measurements, b.measurements), a.whole == b.whole
 
   claim if classify(a, scheme, decimals) returns one
       and classify(b, scheme, decimals) returns other {
     one == other
   }
 
-  curves.order_is_ignored(a.measurements, b.measurements)
+  curves.order_is_ignored(a.measurements, b.measurements, a.whole)
 }
 
 // A sample that has reached 100% or 0% gets the result that it would with the rows beyond.
@@ -77,8 +77,11 @@ pub proof fn implied_rows_change_nothing(
   scheme: Scheme,
   decimals: Decimals,
 ) {
-  require interpolation.is_written_out(full.measurements, short.measurements, scheme.cutoffs)
-  require full.first_bad_row == short.first_bad_row
+  require interpolation.is_written_out(
+    full.measurements, short.measurements, short.whole, scheme.cutoffs,
+  )
+  require full.first_bad_row == short.first_bad_row, full.whole == short.whole
+  require curves.are_within(short.measurements, short.whole)
 
   claim is_valid(full, scheme.cutoffs) == is_valid(short, scheme.cutoffs)
   claim if classify(full, scheme, decimals) returns one
@@ -86,8 +89,11 @@ pub proof fn implied_rows_change_nothing(
     one == other
   }
 
-  interpolation.implied_rows_keep_the_verdict(full.measurements, short.measurements, scheme.cutoffs)
-  if Curve.of(full.measurements) returns one and Curve.of(short.measurements) returns other {
+  interpolation.implied_rows_keep_the_verdict(
+    full.measurements, short.measurements, short.whole, scheme.cutoffs,
+  )
+  if Curve.of(full.measurements, full.whole) returns one
+      and Curve.of(short.measurements, short.whole) returns other {
     interpolation.implied_rows_keep_the_mix(one, other, scheme.cutoffs)
   }
 }

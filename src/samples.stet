@@ -1,11 +1,16 @@
 // Reads a CSV file that has a row for each measurement, and groups the rows by sample.
 import unicode
-import ./curves { Diameter, Measurement, Percent }
+import ./curves { Amount, Diameter, Measurement, Percent }
 import ./numbers { Number }
 import ./row_reader { RowReader }
 
 // A sample with a bad row is refused whole, since leaving the row out could change its class.
-pub data Sample { name: Text, measurements: List<Measurement> = [], first_bad_row: BadRow? = none }
+pub data Sample {
+  name: Text,
+  measurements: List<Measurement> = [],
+  whole: Amount = numbers.hundred,  // the amount that counts as 100%
+  first_bad_row: BadRow? = none,
+}
 
 pub data BadRow { line: Int, problem: Text }
 

@@ -65,7 +65,7 @@ proof fn implied_rows_keep_the_bracket(
   cutoffs: Cutoffs,
   cutoff: Diameter,
 ) {
-  require is_written_out(full.points, short.points, cutoffs)
+  require is_written_out(full.points, short.points, short.whole, cutoffs), full.whole == short.whole
   require cutoff == cutoffs.clay or cutoff == cutoffs.silt or cutoff == cutoffs.sand
 
   claim if full.bracket(cutoff) returns one and short.bracket(cutoff) returns other { one == other }
