@@ -34,9 +34,12 @@ pub fn Number.read(text: Str) -> Number {
 pub Number is Shown {
   fn text(self) -> Text {
     sign = if @units < 0 { "-" } else { "" }
-    sign + with_point(@units.abs().text(), places).without_trailing_zeros()
+    sign + text_of_units(@units.abs().text())
   }
 }
+
+// Writes a count of units, given as its digits, as the number that it stands for.
+pub fn text_of_units(digits: Str) -> Text { with_point(digits, places).without_trailing_zeros() }
 
 // Puts a point before the last `decimals` digits, so that "5" with 2 decimals is "0.05".
 pub fn with_point(digits: Str, decimals: Size) -> Text {
