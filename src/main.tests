@@ -263,3 +263,87 @@ test "a heading that only resembles a size stops the run, and is quoted" with sc
     )
   })
 }
+
+test "a wide sheet of fractions is added up, with or without its gravel" with scenarios {
+  with_tool(() => {
+    input = """
+      sample,depth,Clay (<2 µm),Silt (2-63 µm),Sand (63-2000 µm),Gravel (>2 mm)
+      pit 1,0-20,18,42,40,12
+      pit 1,20-45,18,42,25,5.5
+      pit 1,45-80,30,,20,0
+      pit 2,0-20,9,27,24,40
+      pit 3,0-20,0,0,0,100
+      """
+    expect run_wide(input) == CommandResult {
+      exit_code: 1,
+      stdout: output_header
+        + "pit 1,42.8,39.2,18.0,loam,\n"
+        + "pit 1,,,,,line 3: the fractions total 90.5%\n"
+        + "pit 1,,,,,line 4: no value for Silt (2-63 µm)\n"
+        + "pit 2,43.0,42.0,15.0,loam,\n"
+        + "pit 3,,,,,all gravel: nothing is finer than 2 mm\n",
+      stderr: "soil-texture: refused 3 of 5 samples\n",
+    }
+  })
+}
+
+test "fractions that total from 99 to 101 are scaled exactly" with scenarios {
+  with_tool(() => {
+    input = """
+      sample,sand 2–0.05 mm,silt 50 - 2 um,clay 0-2um
+      low,39.6,32.67,26.73
+      high,40.4,33.33,27.27
+      thirds,33.3,33.3,33.3
+      under,40,33.5,27
+      short,40,32,26.9
+      over,40,34.1,27
+      """
+    expect run_wide(input) == CommandResult {
+      exit_code: 1,
+      stdout: output_header
+        + "low,40.0,33.0,27.0,clay loam,\n"
+        + "high,40.0,33.0,27.0,clay loam,\n"
+        + "thirds,33.3,33.3,33.4,clay loam,\n"
+        + "under,39.8,33.3,26.9,loam,\n"
+        + "short,,,,,line 6: the fractions total 98.9%\n"
+        + "over,,,,,line 7: the fractions total 101.1%\n",
+      stderr: "soil-texture: refused 2 of 6 samples\n",
+    }
+  })
+}
+
+test "fractions end at 100% only if nothing is larger" with scenarios {
+  with_tool(() => {
+    input = """
+      sample,<2um,2-20um,20-200um,200-1000um,>1mm
+      all passed,12,20,48,19.6,0
+      some left,12,20,48,19.6,0.4
+      100 and more,12,20,48,20,0.4
+      """
+    expect run_command("-s usda.txt --wide --decimals 2", input: input) == CommandResult {
+      exit_code: 1,
+      stdout: output_header
+        + "all passed,48.69,39.26,12.05,loam,\n"
+        + "some left,,,,,no measurement at or above the 2 mm cutoff\n"
+        + "100 and more,,,,,no measurement at or above the 2 mm cutoff\n",
+      stderr: "soil-texture: refused 2 of 3 samples\n",
+    }
+  })
+}
+
+test "a gap between fractions stops the run" with scenarios {
+  with_tool(() => {
+    expect run_wide("sample,<2um,2-50um,63-2000um\nA,20,40,40\n")
+      == stopped("standard input: the fractions '2-50um' and '63-2000um' leave a gap")
+  })
+}
+
+test "ditto marks stop the run in a wide sheet too" with scenarios {
+  with_tool(() => {
+    input = "sample,site,by,date,<2um\nA,x,y,z,15\nB,\",\",\",40\nC,\",\",\",70\n"
+    expect run_wide(input) == stopped(
+      "standard input: line 3: a quote may be hiding a row: "
+        + "several lines that each have a row's commas were read as one"
+    )
+  })
+}

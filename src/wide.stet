@@ -1,22 +1,25 @@
 // Reads a CSV file that has a row for each sample and a column for each size.
 import ./curves { Diameter, Measurement, Percent }
+import ./fractions { Fraction }
 import ./headings { SizeRange }
+import ./numbers { Number }
 import ./row_reader { BadFile, RowReader }
 import ./samples { BadRow, Sample, Sheet }
 
 data SizeColumn { position: Size, heading: Text, range: SizeRange }
+type Kind = percent_finer | fractions
 
 pub fn read(text: Str) -> Sheet {
   var reader = RowReader(text), found = List<Sample>()
   name_column = reader.column("sample")
   columns = size_columns(reader.headings)
-  if columns.first_where(column => column.range.from.units > 0) is some(column) {
-    fail BadFile { message: "the heading '{column.heading}' is a fraction, which isn't read yet" }
-  }
-
+  kind = kind_of(columns)
   while reader.next() {
     name = reader.sample_name(name_column)
-    sample = read_percent_finer(name, reader, columns) catch bad_row {
+    sample = match kind {
+      :percent_finer => read_percent_finer(name, reader, columns)
+      :fractions => read_fractions(name, reader, columns)
+    } catch bad_row {
       Sample { name, first_bad_row: bad_row }
     }
 
@@ -45,6 +48,26 @@ fn size_columns(all_headings: [Text]) -> List<SizeColumn> {
   columns
 }
 
+// Fractions have to join end to end, or their running totals wouldn't be percent finer.
+fn kind_of(columns: [SizeColumn]) -> Kind {
+  if columns.all(column => column.range.from.units == 0) { return :percent_finer }
+
+  in_order = columns.sorted_by(column => column.range.from.units)
+  if in_order[0].range.from.units != 0 {
+    fail BadFile { message: "the fractions leave a gap below '{in_order[0].heading}'" }
+  }
+
+  for at in 1..in_order.size {
+    (finer, coarser) = (in_order[at - 1], in_order[at])
+    if finer.range.to == coarser.range.from { continue }
+    is_gap = finer.range.to is some(end) and end.units < coarser.range.from.units
+    fault = if is_gap { "leave a gap" } else { "overlap" }
+    fail BadFile { message: "the fractions '{finer.heading}' and '{coarser.heading}' {fault}" }
+  }
+
+  :fractions
+}
+
 fn read_percent_finer(name: Str, reader: RowReader, columns: [SizeColumn]) -> Sample {
   var measurements = List<Measurement>()
   for column in columns {
@@ -55,6 +78,23 @@ fn read_percent_finer(name: Str, reader: RowReader, columns: [SizeColumn]) -> Sa
   }
 
   Sample { name, measurements }
+}
+
+fn read_fractions(name: Str, reader: RowReader, columns: [SizeColumn]) -> Sample {
+  line = reader.line()
+  var sized = List<Fraction>(), oversize: Percent = Number { units: 0 }
+  for column in columns {
+    percent = read_cell(reader, column)
+      else fail BadRow { line, problem: "no value for {column.heading}" }
+    match column.range.to {
+      some(up_to) => sized.push(Fraction { up_to, percent })
+      none => oversize = percent
+    }
+  }
+
+  sized.sort_by(fraction => fraction.up_to.units)
+  totals = fractions.add_up(sized, oversize) catch e { fail BadRow { line, problem: "{e}" } }
+  Sample { name, measurements: totals.measurements, whole: totals.whole }
 }
 
 // Returns none for an empty cell.

@@ -58,6 +58,54 @@ test "a heading may have two lines" {
     == read("sample,<2um,<2mm\nA,17,100")
 }
 
+test "fractions are added up from fine to coarse, whatever their columns' order" {
+  expect read("63-2um,>2mm,sample,0-2um,2-0.063mm\n42,12,A,18,40%").samples == [
+    Sample {
+      name: "A",
+      measurements: [measurement("0.002:18"), measurement("0.063:60"), measurement("2:100")],
+      whole: Number.read("112"),
+    },
+  ]
+}
+
+test "fractions that don't join spoil the file, and the headings beside the fault are quoted" {
+  expect file_problem("sample,>2mm,2-2000um") == "the fractions leave a gap below '2-2000um'"
+  expect file_problem("sample,>2mm") == "the fractions leave a gap below '>2mm'"
+  expect file_problem("sample,>2mm,2-1000um,<2um")
+    == "the fractions '2-1000um' and '>2mm' leave a gap"
+  expect file_problem("sample,<2um,<50um,50-2000um") == "the fractions '<2um' and '<50um' overlap"
+  expect file_problem("sample,<2um,2-63um,50-2000um")
+    == "the fractions '2-63um' and '50-2000um' overlap"
+  expect file_problem("sample,<2um,2-50um,50-2um") == "the fractions '2-50um' and '50-2um' overlap"
+  expect file_problem("sample,<2mm,>2mm,>4mm") == "the fractions '>2mm' and '>4mm' overlap"
+  expect file_problem("sample,<2mm,>2mm,2-4mm") == "the fractions '>2mm' and '2-4mm' overlap"
+}
+
+// Size 4 stands for no upper size.
+type Mark = Int where 0 <= it <= 4
+data Marks { from: Mark, to: Mark } where from < to and to - from < 4
+type SomeMarks = List<Marks> where 1 <= it.size <= 4
+
+test "fractions are accepted just when they cover each size once, up to the largest" (
+  ranges: SomeMarks,
+) {
+  written: List<Text> =
+    ranges.map(range => if range.to == 4 { ">{range.from}mm" } else { "{range.from}-{range.to}mm" })
+  largest = ranges.map(range => range.to).sorted()[ranges.size - 1]
+  covers = List.filled_by(largest, size => ranges.count(range => range.from <= size < range.to))
+  expect (file_problem("sample," + written.join(",")) == "none")
+    == (ranges.all(range => range.from == 0) or covers.all(count => count == 1))
+}
+
+test "the leftmost empty or bad fraction is named, before any fault in the total" {
+  start = "sample,>2mm,2-2000um,<2um\n"
+  expect row_problem(start + "A, ,x,5") == "line 2: no value for >2mm"
+  expect row_problem(start + "A,0,x,") == "line 2: 2-2000um 'x' isn't a number"
+  expect row_problem(start + "A,0,100.5,0") == "line 2: 2-2000um '100.5' isn't from 0 to 100"
+  expect row_problem(start + "A,0,5,-5") == "line 2: <2um '-5' isn't from 0 to 100"
+  expect row_problem(start + "A,0,5,5") == "line 2: the fractions total 10%"
+}
+
 type Width = Int where 2 <= it <= 8
 
 test "no row is lost unannounced, whichever columns have ditto marks" (
