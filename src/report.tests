@@ -2,10 +2,20 @@ import decimal
 import random
 import ./helpers { usda }
 import ./numbers { Number }
+import ./wide
 
 fn report_of(rows: [Text]) -> Text {
   text = "sample,diameter_mm,percent_finer\n" + rows.join("\n")
   Report.of(samples.read(text).samples, usda(), 1).text
+}
+
+// Takes the size columns, each as its heading and its cell, and puts them in a random order.
+fn wide_report_of(name: Str, columns: [(Text, Text)], edit rng: random.Rng) -> Text {
+  var all: List<(Text, Text)> = copy columns
+  all.extend([("sample", name), ("depth", "0-20")])
+  rng.shuffle(edit all)
+  text = all.map(column => column.0).join(",") + "\n" + all.map(column => column.1).join(",")
+  Report.of(wide.read(text).samples, usda(), 1).text
 }
 
 type Spelling = plain | padded | exponent | signed
@@ -80,6 +90,31 @@ test "a corner gets its class whatever the spelling, order, gravel and sieves" (
 
   rng.shuffle(edit rows)
   expect report_of(rows).lines()[1..].sorted().join("\n") == expected.join("\n")
+}
+
+// What a lab's fractions may total, and its gravel, in tenths of a percent.
+type LabTotal = Int where 990 <= it <= 1010
+type Gravel = Int where 0 <= it < 990
+
+test "a corner gets its class whatever its fractions total, with or without the gravel" (
+  total: LabTotal,
+  gravel: Gravel,
+  seed: u64,
+) {
+  var rng = random.new(seed)
+  fines = each(total, total - gravel)
+  for corner in Corner.all {
+    sand = 100 - corner.clay - corner.silt
+    columns: List<(Text, Text)> = [
+      ("<2um", "{corner.clay * fines}e-3"),
+      ("2-50um", "{corner.silt * fines}e-3"),
+      ("0.05-2mm", "{sand * fines}e-3"),
+      (">2mm", "{gravel}e-1"),
+    ]
+
+    expect wide_report_of(corner.name, columns, edit rng).lines()[1]
+      == "{corner.name},{sand}.0,{corner.silt}.0,{corner.clay}.0,{corner.class},"
+  }
 }
 
 test "a sample that misses a boundary by the last decimal place isn't on it" {
@@ -198,6 +233,61 @@ test "a sample gets the row that it would with its rows beyond 100% or 0% writte
   }
 
   expect report_of(rows) == report_of(written_out)
+}
+
+// A heading's sizes, given in microns, in either unit.
+fn in_any_unit(microns: [Int], edit rng: random.Rng) -> Text {
+  (places, unit) = if rng.below(2) == 0 { (0, "µm") } else { (3, "mm") }
+  microns.map(size => decimal.text(size, places)).join("-") + unit
+}
+
+test "a wide row of percent finer gets the row that its measurements would, one to a row" (
+  readings: Readings,
+  seed: u64,
+) {
+  sizes = readings.map(reading => sieves[reading.0]).sorted()
+  drawn = readings.map(reading => reading.1)
+  percents = each(drawn.sorted(), drawn).map(at => amounts[at])
+  var rows = List<Text>(), columns: List<(Text, Text)> = [("<3um", "")], rng = random.new(seed)
+  for at, size in sizes {
+    rows.push("A,{size}e-3,{percents[at]}")
+    columns.push(("<{in_any_unit([size], edit rng)}", percents[at]))
+  }
+
+  expect wide_report_of("A", columns, edit rng) == report_of(rows)
+}
+
+// Tenths of a percent. No fraction is over 99%, which scaling could put out of range.
+type Tenths = Int where 10 <= it <= 990
+
+test "a row of fractions gets the row that its running totals would, one to a row" (
+  readings: [Tenths?; 9],
+  ends_at_100: Bool,
+  total: LabTotal,
+  seed: u64,
+) {
+  var points = List<(Int, Int)>()
+  for at, reading in readings {
+    if reading is some(finer) { points.push((sieves[at], finer)) }
+  }
+
+  if points.size < 2 { return }
+  var percents = points.map(point => point.1).sorted(), rng = random.new(seed)
+  if ends_at_100 { percents[points.size - 1] = 1000 }
+  var rows = List<Text>(), columns = List<(Text, Text)>(), size_before = 0, finer_before = 0
+  for at, (size, _) in points {
+    rows.push("A,{size}e-3,{percents[at]}e-1")
+    cell = "{(percents[at] - finer_before) * total}e-4"
+    columns.push((in_any_unit([size_before, size], edit rng), cell))
+    size_before = size
+    finer_before = percents[at]
+  }
+
+  if not ends_at_100 or each(false, true) {
+    columns.push((">{in_any_unit([size_before], edit rng)}", "{(1000 - finer_before) * total}e-4"))
+  }
+
+  expect wide_report_of("A", columns, edit rng) == report_of(rows)
 }
 
 // Any size and any percentage that can be written, as counts of their last decimal place.
