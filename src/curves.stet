@@ -4,6 +4,7 @@ import ./numbers { Number }
 pub type Diameter = Number where it.units > 0  // in millimeters
 pub type Percent = Number where 0 <= it.units <= numbers.hundred.units
 pub type Amount = Number where it.units >= 0
+pub type WholeAmount = Number where it.units > 0
 
 // `finer` is out of the sample's whole amount. That's 100 for percentages, but a lab's fractions
 // are out of their own total, since dividing by it wouldn't be exact.
@@ -36,14 +37,14 @@ pub spec fn is_consistent(measurements: [Measurement]) -> Bool {
   }
 }
 
-pub spec fn are_within(points: [Measurement], whole: Amount) -> Bool {
+pub spec fn are_within(points: [Measurement], whole: WholeAmount) -> Bool {
   every point in points { point.finer.units <= whole.units }
 }
 
-pub type Curve { pub readonly points: List<Measurement>, pub readonly whole: Amount }
+pub type Curve { pub readonly points: List<Measurement>, pub readonly whole: WholeAmount }
   claim is_consistent(@points) and are_within(@points, @whole)
 
-pub fn Curve.of(measurements: [Measurement], whole: Amount) -> Curve {
+pub fn Curve.of(measurements: [Measurement], whole: WholeAmount) -> Curve {
   require measurements.all(point => point.finer.units <= whole.units)
 
   claim succeeds == is_consistent(measurements)
@@ -74,8 +75,8 @@ pub fn Curve.of(measurements: [Measurement], whole: Amount) -> Curve {
   Curve { points, whole }
 }
 
-pub proof fn order_is_ignored(a: [Measurement], b: [Measurement], whole: Amount) {
-  require is_permutation(a, b)
+pub proof fn order_is_ignored(a: [Measurement], b: [Measurement], whole: WholeAmount) {
+  require is_permutation(a, b), are_within(a, whole)
 
   claim if Curve.of(a, whole) returns one and Curve.of(b, whole) returns other { one == other }
 }
@@ -86,12 +87,12 @@ pub spec fn reaches_down_to(points: [Measurement], size: Diameter) -> Bool {
   any point in points { point.diameter.units <= size.units or point.finer.units == 0 }
 }
 
-pub spec fn reaches_up_to(points: [Measurement], whole: Amount, size: Diameter) -> Bool {
+pub spec fn reaches_up_to(points: [Measurement], whole: WholeAmount, size: Diameter) -> Bool {
   any point in points { point.diameter.units >= size.units or point.finer == whole }
 }
 
 // Whether a row lies beyond an end of the curve that's at 100% or 0%, and has that percentage too.
-pub spec fn is_implied(points: [Measurement], whole: Amount, row: Measurement) -> Bool {
+pub spec fn is_implied(points: [Measurement], whole: WholeAmount, row: Measurement) -> Bool {
   is_above = every point in points { point.diameter.units < row.diameter.units }
   is_below = every point in points { point.diameter.units > row.diameter.units }
   (any point in points { point.finer == row.finer })

@@ -1,12 +1,12 @@
 // Adds up a sample's fractions, each the percentage between two sizes, into running totals.
 import big { Integer }
-import ./curves { Amount, Diameter, Measurement, Percent }
+import ./curves { Diameter, Measurement, Percent, WholeAmount }
 import ./numbers { Number }
 
 // What's between the size of the fraction before it and `up_to`.
 pub data Fraction { up_to: Diameter, percent: Percent }
 
-pub data RunningTotals { measurements: List<Measurement>, whole: Amount }
+pub data RunningTotals { measurements: List<Measurement>, whole: WholeAmount }
 
 // In a Number's units. With enough columns, it's too large to be a Number.
 pub data BadTotal { units: Integer }
@@ -19,8 +19,14 @@ pub BadTotal is Shown {
 
 spec fn total_of(fractions: [Fraction]) -> Int { fractions.sum(fraction => fraction.percent.units) }
 
+spec fn sizes_increase(fractions: [Fraction]) -> Bool {
+  every at, fraction in fractions {
+    every earlier in 0..at { fractions[earlier].up_to.units < fraction.up_to.units }
+  }
+}
+
 spec fn is_from_99_to_101(units: Int) -> Bool {
-  (units - numbers.hundred.units).abs() <= numbers.one.units
+  -numbers.one.units <= units - numbers.hundred.units <= numbers.one.units
 }
 
 // The fractions go from fine to coarse, and `oversize` is what's larger than the last of them.
@@ -41,9 +47,7 @@ pub fn add_up(fractions: [Fraction], oversize: Percent) -> RunningTotals {
 
   // No sample is over 100%, or is refused for a contradiction that its lab never wrote.
   claim if succeeds { curves.are_within(result.measurements, result.whole) }
-  claim if succeeds and fractions.sorted((a, b) => a.up_to.units < b.up_to.units) {
-    curves.is_consistent(result.measurements)
-  }
+  claim if succeeds and sizes_increase(fractions) { curves.is_consistent(result.measurements) }
 
   var without_oversize = Integer.from_int(0)
   for fraction in fractions {

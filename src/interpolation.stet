@@ -2,7 +2,7 @@
 part proofs/interpolation
 
 import big { Integer }
-import ./curves { Amount, Bracket, Curve, Diameter, Measurement }
+import ./curves { Bracket, Curve, Diameter, Measurement, WholeAmount }
 import ./logarithms { Scale }
 import ./mixes { Mix }
 
@@ -18,7 +18,7 @@ pub AllGravel is Shown {
 
 data Fraction { top: Integer, bottom: Integer } where bottom.sign() > 0
 
-pub spec fn spans(points: [Measurement], whole: Amount, cutoffs: Cutoffs) -> Bool {
+pub spec fn spans(points: [Measurement], whole: WholeAmount, cutoffs: Cutoffs) -> Bool {
   curves.reaches_down_to(points, cutoffs.clay) and curves.reaches_up_to(points, whole, cutoffs.sand)
 }
 
@@ -113,7 +113,7 @@ pub fn mix_of(curve: Curve, cutoffs: Cutoffs) -> Mix {
 pub spec fn is_written_out(
   full: [Measurement],
   points: [Measurement],
-  whole: Amount,
+  whole: WholeAmount,
   cutoffs: Cutoffs,
 ) -> Bool {
   every row: Measurement {
@@ -126,7 +126,7 @@ pub spec fn is_written_out(
 pub proof fn implied_rows_keep_the_verdict(
   full: [Measurement],
   short: [Measurement],
-  whole: Amount,
+  whole: WholeAmount,
   cutoffs: Cutoffs,
 ) {
   require is_written_out(full, short, whole, cutoffs), curves.are_within(short, whole)

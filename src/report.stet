@@ -61,6 +61,7 @@ pub proof fn only_the_measurements_matter(
   decimals: Decimals,
 ) {
   require is_permutation(a.measurements, b.measurements), a.whole == b.whole
+  require curves.are_within(a.measurements, a.whole)
 
   claim if classify(a, scheme, decimals) returns one
       and classify(b, scheme, decimals) returns other {

@@ -1,6 +1,6 @@
 // Reads a CSV file that has a row for each measurement, and groups the rows by sample.
 import unicode
-import ./curves { Amount, Diameter, Measurement, Percent }
+import ./curves { Diameter, Measurement, Percent, WholeAmount }
 import ./numbers { Number }
 import ./row_reader { RowReader }
 
@@ -8,7 +8,7 @@ import ./row_reader { RowReader }
 pub data Sample {
   name: Text,
   measurements: List<Measurement> = [],
-  whole: Amount = numbers.hundred,  // the amount that counts as 100%
+  whole: WholeAmount = numbers.hundred,  // the amount that counts as 100%
   first_bad_row: BadRow? = none,
 }
 
