@@ -139,3 +139,47 @@ fn Bracket.at(diameter: Diameter, finer: Amount) -> Bracket {
   point = Measurement { diameter, finer }
   Bracket { below: point, above: point }
 }
+
+// Whether two measurements, each out of its own whole, are the same percentage at the same size.
+pub spec fn is_same_point(
+  a: Measurement,
+  a_whole: WholeAmount,
+  b: Measurement,
+  b_whole: WholeAmount,
+) -> Bool {
+  a.diameter == b.diameter and a.finer.units * b_whole.units == b.finer.units * a_whole.units
+}
+
+pub spec fn have_same_percentages(
+  a: [Measurement],
+  a_whole: WholeAmount,
+  b: [Measurement],
+  b_whole: WholeAmount,
+) -> Bool {
+  (every one in a {
+    any other in b { is_same_point(one, a_whole, other, b_whole) }
+  })
+    and every other in b {
+      any one in a { is_same_point(one, a_whole, other, b_whole) }
+    }
+}
+
+pub proof fn scaling_keeps_consistency(
+  a: [Measurement],
+  a_whole: WholeAmount,
+  b: [Measurement],
+  b_whole: WholeAmount,
+) {
+  require have_same_percentages(a, a_whole, b, b_whole)
+
+  claim is_consistent(a) == is_consistent(b)
+}
+
+pub proof fn scaling_keeps_the_bracket(a: Curve, b: Curve, cutoff: Diameter) {
+  require have_same_percentages(a.points, a.whole, b.points, b.whole)
+
+  claim if a.bracket(cutoff) returns one and b.bracket(cutoff) returns other {
+    is_same_point(one.below, a.whole, other.below, b.whole)
+      and is_same_point(one.above, a.whole, other.above, b.whole)
+  }
+}

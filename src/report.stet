@@ -99,6 +99,32 @@ pub proof fn implied_rows_change_nothing(
   }
 }
 
+// Fractions that are kept out of their own total get the class that their exact percentages would.
+pub proof fn only_the_percentages_matter(a: Sample, b: Sample, scheme: Scheme, decimals: Decimals) {
+  require curves.have_same_percentages(a.measurements, a.whole, b.measurements, b.whole)
+  require curves.are_within(a.measurements, a.whole), curves.are_within(b.measurements, b.whole)
+  require a.first_bad_row == b.first_bad_row
+
+  claim is_valid(a, scheme.cutoffs) == is_valid(b, scheme.cutoffs)
+  claim if classify(a, scheme, decimals) returns one
+      and classify(b, scheme, decimals) returns other {
+    one.class == other.class
+  }
+
+  curves.scaling_keeps_consistency(a.measurements, a.whole, b.measurements, b.whole)
+  interpolation.scaling_keeps_the_verdict(
+    a.measurements, a.whole, b.measurements, b.whole, scheme.cutoffs,
+  )
+  if Curve.of(a.measurements, a.whole) returns one
+      and Curve.of(b.measurements, b.whole) returns other {
+    interpolation.scaling_keeps_the_shares(one, other, scheme.cutoffs)
+    if interpolation.mix_of(one, scheme.cutoffs) returns first
+        and interpolation.mix_of(other, scheme.cutoffs) returns second {
+      regions.only_the_shares_matter(scheme.classes.regions, first, second)
+    }
+  }
+}
+
 // Names come from other people's files, and mustn't be able to control the terminal.
 fn write_row(edit writer: csv.Writer, cells: [Text]) {
   writer.write_row(cells.map(cell => printf.replace_control_chars(cell)))
