@@ -16,7 +16,8 @@ prints
     mixed up,,,,,35% finer than 0.002 mm contradicts 30% finer than 0.05 mm
     sieves only,,,,,no measurement at or below the 0.002 mm cutoff
 
-With no file of samples, it reads standard input. `--decimals N` shows N places in place of one.
+With no file of samples, it reads standard input. `--decimals N` shows N places in place of one,
+and `--wide` reads [a sheet with a row for each sample](#a-row-for-each-sample).
 It exits with 0 if every sample got a class, 1 if any was refused (as here), 2 if an option or a
 whole file can't be used, and 3 if the output couldn't be written. A closed pipe, as with `| head`,
 ends it quietly with 141.
@@ -58,6 +59,36 @@ two commas. A note of one line can have any number.
 Ditto marks in three or more columns can hide a row without any one cell having that many commas.
 So the run also stops wherever two lines that each have a row's commas were read as one row. Neither
 check is sure to notice a line that also has too few cells.
+
+## A row for each sample
+With `--wide`, the file has a `sample` column and a column for each size, in any order. Each row
+gives one row of results, even if its name repeats. Cells are read as percentages are above, and the
+leftmost bad one refuses its sample. The other refusals, the warning about names and the checks on
+quotes are the same too.
+
+A size heading is `<SIZE UNIT`, `SIZE-SIZE UNIT` or `>SIZE UNIT`, perhaps in round brackets, and
+perhaps after a label that has no digit, `<` or `>`. The unit is `mm`, `um` or `µm`, in either case.
+A range's sizes may come in either order, with a hyphen or an en dash, and `0-2um` means `<2um`. Any
+other heading that holds `<`, `>` or a number with one of those units, or that begins with a digit
+or a point, stops the run, as `passing 0.075mm` does. **The remaining columns are ignored,** even
+one such as `passing 75 microns`.
+
+If every size heading is a `<`, each cell is the **percent finer**. An empty one wasn't measured.
+
+    sample,<1um,<2um,<4um,<50um,<2mm
+    north field,,17,,60,100
+    on the line,20,,34,60,100
+
+Otherwise each cell is a **fraction**: the percentage within its heading's sizes.
+
+    sample,depth,Clay (<2 µm),Silt (2-63 µm),Sand (63-2000 µm),Gravel (>2 mm)
+    pit 1,0-20,18,42,40,12
+    pit 1,20-45,9,27,24,40
+
+From fine to coarse, the headings have to be one `<`, any ranges and at most one `>`, with no gap or
+overlap, or the run stops. A row is refused if a cell is empty, or unless its cells total from 99 to
+101, either with or without the `>` column. Its measurements are the running totals, as exact
+percentages of the total of all its cells. So with no `>` column, or 0 in it, the curve ends at 100%.
 
 ## The scheme
 The scheme file has the three size cutoffs, in millimeters, and the class table. [usda.txt](usda.txt)
@@ -108,6 +139,11 @@ Proved, for any cutoffs and any table:
   amounts' exact proportions without gravel.
 - The shares never contradict a measurement. If all three cutoffs were measured, that makes them
   exactly the measured ones.
+- Fractions are accepted exactly when they total from 99 to 101, with or without the `>` column.
+  Their running totals and their total are exact, and with the sizes in increasing order they can't
+  contradict each other. Putting a sheet's columns in that order is only tested.
+- Two samples whose measurements are the same percentages of different totals are both refused, or
+  get the same class and unrounded shares. That they're printed the same is only tested.
 - Rounded shares total exactly 100, and each is less than one in the last place from its true value.
   No rounding that keeps the class moves them less in total, and a row gets extra decimals only if
   every rounding with fewer would change its class.
@@ -120,6 +156,8 @@ Checked on every call:
 
 Only tested:
 - Reading the numbers, the options and the two files, and so that a number's spelling doesn't matter.
+- Reading a wide sheet: its headings and units, which columns are ignored, that its fractions join,
+  and that each row gets the result that its measurements would if written one to a row.
 - That quotes can't hide a row that has all its cells without an error.
 - Grouping rows by name, and that each sample gets the row that it would on its own.
 - Printing the results, which reason is given, the warnings, and the exit codes.
