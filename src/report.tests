@@ -10,12 +10,17 @@ fn report_of(rows: [Text]) -> Text {
 }
 
 // Takes the size columns, each as its heading and its cell, and puts them in a random order.
-fn wide_report_of(name: Str, columns: [(Text, Text)], edit rng: random.Rng) -> Text {
+fn wide_report_of(
+  name: Str,
+  columns: [(Text, Text)],
+  scheme: Scheme,
+  edit rng: random.Rng,
+) -> Text {
   var all: List<(Text, Text)> = copy columns
   all.extend([("sample", name), ("depth", "0-20")])
   rng.shuffle(edit all)
   text = all.map(column => column.0).join(",") + "\n" + all.map(column => column.1).join(",")
-  Report.of(wide.read(text).samples, usda(), 1).text
+  Report.of(wide.read(text).samples, scheme, 1).text
 }
 
 type Spelling = plain | padded | exponent | signed
@@ -102,6 +107,7 @@ test "a corner gets its class whatever its fractions total, with or without the 
   seed: u64,
 ) {
   var rng = random.new(seed)
+  scheme = usda()
   fines = each(total, total - gravel)
   for corner in Corner.all {
     sand = 100 - corner.clay - corner.silt
@@ -112,7 +118,7 @@ test "a corner gets its class whatever its fractions total, with or without the 
       (">2mm", "{gravel}e-1"),
     ]
 
-    expect wide_report_of(corner.name, columns, edit rng).lines()[1]
+    expect wide_report_of(corner.name, columns, scheme, edit rng).lines()[1]
       == "{corner.name},{sand}.0,{corner.silt}.0,{corner.clay}.0,{corner.class},"
   }
 }
@@ -254,7 +260,7 @@ test "a wide row of percent finer gets the row that its measurements would, one 
     columns.push(("<{in_any_unit([size], edit rng)}", percents[at]))
   }
 
-  expect wide_report_of("A", columns, edit rng) == report_of(rows)
+  expect wide_report_of("A", columns, usda(), edit rng) == report_of(rows)
 }
 
 // Tenths of a percent. No fraction is over 99%, which scaling could put out of range.
@@ -287,7 +293,7 @@ test "a row of fractions gets the row that its running totals would, one to a ro
     columns.push((">{in_any_unit([size_before], edit rng)}", "{(1000 - finer_before) * total}e-4"))
   }
 
-  expect wide_report_of("A", columns, edit rng) == report_of(rows)
+  expect wide_report_of("A", columns, usda(), edit rng) == report_of(rows)
 }
 
 // Any size and any percentage that can be written, as counts of their last decimal place.
