@@ -1,20 +1,16 @@
 # Notes
 
 ## Open questions
-- **Should a size in some other unit stop a `--wide` run too?** `passing 75 microns` and `No. 200`
-  have no `<`, `>` or known unit, so they're ignored as the ticket says. In a sheet of percent finer,
-  the sample is then interpolated without that column, and nothing says so.
-- **Should a heading such as `pH (<2 mm)` be read as a size?** It has the form of one, so it is. Its
-  cells then usually contradict the others or overlap a fraction, but they needn't.
+None.
 
 ## Rules that must always hold
 1. Every valid sample gets exactly one class, and its shares are within that class's bounds.
 2. A sample on a boundary or a corner always gets the class that the tie rule gives, however its
    numbers were written and whatever order its rows are in.
 3. Sand, silt and clay come from interpolating on a logarithmic size scale, with gravel left out.
-4. The three shares that I'm shown total exactly 100%.
+4. The shares that I'm shown total exactly 100%, whether there are three or four.
 5. Rounding never changes the class: if I look up the printed shares in the table, I find the
-   printed class.
+   printed class. If the sand is split, I add up its two shares first.
 6. A sample whose measurements contradict each other, or don't span the cutoffs, is refused with a
    reason, and no other sample is affected.
 7. No row of measurements, and no size column, is left out of the results without my being told.
@@ -23,11 +19,16 @@
 9. A row of a wide sheet gets exactly the shares and class that its measurements would get if
    written one to a row, whatever its units and the order of its columns.
 10. Adding up and scaling fractions is exact, so it never moves a sample off a boundary.
+11. Splitting the sand never changes a sample's silt, clay or class, or whether it's refused.
+12. Neither sand share is ever negative.
 
 ## Other rules
 - Samples are printed in the order of their first rows. Names are trimmed, and their case matters.
-- Warnings come before the results, in the order of the later name's first row. A run that's stopped
-  by a file that can't be used gives none.
+- Warnings come before the results: first those about ignored columns, from left to right, and then
+  those about names, in the order of the later name's first row. A run that's stopped by an option
+  or a file that can't be used gives none.
+- For the warning about an ignored column, a digit is one of 0 to 9, so `CaCO3` gets one and `CaCO₃`
+  doesn't. A heading that's repeated gets one for each of its columns.
 - A diameter may be repeated within a sample only with the same percentage.
 - One bad row refuses its whole sample, and only the first reason is given.
 - A row with no sample name or the wrong number of cells stops the run before any output, since it
@@ -47,6 +48,9 @@
 - In a class's name, any run of spaces, of any kind, counts as one plain space.
 - A line of the class table that no soil can meet is refused, as a likely typing mistake.
 - Of two roundings that are as close, the one that rounds clay up wins, and then silt.
+- The two sand shares are rounded last, to total the sand that would be shown without the split. Of
+  two ways that are as close, the one that rounds the finer sand up wins.
+- The size for `--split-sand` is trimmed, as a cell is, and is checked before any sample is read.
 - If no rounding of up to 50 places keeps the class, the shares are printed as fractions, such as
   `100/3`. That takes a corner or an edge that decimals can't express, or a sample that misses a
   corner only after the 50th place.
