@@ -22,6 +22,10 @@ fn stopped(message: Str) -> CommandResult {
   CommandResult { exit_code: 2, stderr: "soil-texture: {message}\n" }
 }
 
+fn ignored(heading: Str) -> Text {
+  "soil-texture: warning: the column '{heading}' isn't read as a size, and is ignored\n"
+}
+
 test "samples come from a file or from standard input" with scenarios {
   with_tool(() => {
     expected = CommandResult { stdout: output_header + "A,40.0,42.7,17.3,loam,\n" }
@@ -250,8 +254,22 @@ test "a wide sheet of percent finer gives a row for each of its rows" with scena
         + "C,,,,,35% finer than 0.002 mm contradicts 30% finer than 0.05 mm\n"
         + "D,,,,,no measurement at or below the 0.002 mm cutoff\n"
         + "E,,,,,no measurement at or below the 0.002 mm cutoff\n",
-      stderr: "soil-texture: refused 3 of 5 samples\n",
+      stderr: ignored("CaCO3") + "soil-texture: refused 3 of 5 samples\n",
     }
+  })
+}
+
+test "an ignored column with a digit gets a warning, but only in a wide sheet" with scenarios {
+  with_tool(() => {
+    input = "sample,depth,<2um,<50um,No. 200,<2mm\nnorth field,0-20,17,60,66,100\n"
+    stdout = output_header + "north field,40.0,43.0,17.0,loam,\n"
+    expect run_wide(input) == CommandResult { stdout, stderr: ignored("No. 200") }
+    expect run_wide(input.replace("No. 200", "\"No.\n\u{1b}200\""))
+      == CommandResult { stdout, stderr: ignored("No.\\x0a\\x1b200") }
+    expect run_wide(input + ",,1,2,3,4")
+      == stopped("standard input: line 3: the sample has no name")
+    expect run_command("-s usda.txt", input: "sample,diameter_mm,percent_finer,No. 200\n")
+      == CommandResult { stdout: output_header }
   })
 }
 

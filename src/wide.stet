@@ -12,7 +12,7 @@ type Kind = percent_finer | fractions
 pub fn read(text: Str) -> Sheet {
   var reader = RowReader(text), found = List<Sample>()
   name_column = reader.column("sample")
-  columns = size_columns(reader.headings)
+  (columns, warnings) = size_columns(reader.headings)
   kind = kind_of(columns)
   while reader.next() {
     name = reader.sample_name(name_column)
@@ -27,25 +27,29 @@ pub fn read(text: Str) -> Sheet {
   }
 
   names = Set.of(found.map(sample => sample.name))
-  Sheet { samples: found, warnings: samples.case_warnings(names.keys()) }
+  Sheet { samples: found, warnings: warnings + samples.case_warnings(names.keys()) }
 }
 
-// From left to right.
-fn size_columns(all_headings: [Text]) -> List<SizeColumn> {
-  var columns = List<SizeColumn>()
+// From left to right, with a warning for each other column that may be a size, such as `No. 200`.
+fn size_columns(all_headings: [Text]) -> (List<SizeColumn>, List<Text>) {
+  var columns = List<SizeColumn>(), warnings = List<Text>()
   for position, heading in all_headings {
     sizes = headings.read(heading) catch e {
       fail BadFile { message: "the heading '{heading}' {e.message}" }
     }
 
-    if sizes is some(range) { columns.push(SizeColumn { position, heading, range }) }
+    if sizes is some(range) {
+      columns.push(SizeColumn { position, heading, range })
+    } else if heading.bytes.any(byte => byte.is_digit()) {
+      warnings.push("the column '{heading}' isn't read as a size, and is ignored")
+    }
   }
 
   if columns.is_empty() {
     fail BadFile { message: "the first row has no size heading, such as <2 um or 2-63 um" }
   }
 
-  columns
+  (columns, warnings)
 }
 
 // Fractions have to join end to end, or their running totals wouldn't be percent finer.

@@ -38,6 +38,23 @@ test "each later spelling of a name is warned of once, and a repeat isn't" {
     == ["samples pit and Pit differ only in case", "samples pit and PIT differ only in case"]
 }
 
+test "each ignored column with a digit in its heading is warned of once, before the names" {
+  text = "No. 200,sample,depth,<2um, passing 75 microns ,CaCO₃,No. 200\na,A,1,2,3,4,5\n,a,,2,,,\n"
+  expect read(text).warnings == [
+    "the column 'No. 200' isn't read as a size, and is ignored",
+    "the column 'passing 75 microns' isn't read as a size, and is ignored",
+    "the column 'No. 200' isn't read as a size, and is ignored",
+    "samples A and a differ only in case",
+  ]
+
+  expect read("sample,<2um,2-2000um,D50 (mm)").warnings
+    == ["the column 'D50 (mm)' isn't read as a size, and is ignored"]
+}
+
+test "a heading such as pH (<2 mm) is read as a size, with no warning" {
+  expect read("sample,pH (<2 mm)\nA,7") == read("sample,<2mm\nA,7")
+}
+
 test "a sheet needs one column of names and a size heading, but no rows" {
   expect file_problem(each("", "<2um,name")) == "the first row has no column called sample"
   expect file_problem("sample,<2um,SAMPLE") == "line 1: two columns have the same name"
