@@ -4,11 +4,14 @@ part proofs/interpolation
 import big { Integer }
 import ./curves { Bracket, Curve, Diameter, Measurement, WholeAmount }
 import ./logarithms { Scale }
-import ./mixes { Mix }
+import ./mixes { Mix, SandSplit }
+import ./numbers { Number }
 
 // The largest diameter of each kind of particle. Anything larger than sand is gravel.
 pub data Cutoffs { clay: Diameter, silt: Diameter, sand: Diameter }
   where clay.units < silt.units < sand.units
+
+pub fn Cutoffs.is_within_sand(self, size: Number) -> Bool { @silt.units < size.units < @sand.units }
 
 pub data AllGravel { cutoff: Diameter }
 
@@ -109,6 +112,42 @@ pub fn mix_of(curve: Curve, cutoffs: Cutoffs) -> Mix {
   mix
 }
 
+// Divides the sand that `mix_of` finds into what's above and below `size`.
+pub fn split_sand(curve: Curve, cutoffs: Cutoffs, size: Diameter) -> SandSplit {
+  require cutoffs.is_within_sand(size)
+
+  // With `size` in this scale, the logarithms' last bits would differ from those that gave the mix.
+  scale = scale_of(curve, cutoffs)
+  silt = finer_than(cutoffs.silt, curve.bracket(cutoffs.silt), scale)
+  sand = finer_than(cutoffs.sand, curve.bracket(cutoffs.sand), scale)
+  middle = finer_within_sand(size, curve, cutoffs, scale)
+
+  up_to_silt = silt.top.mul(middle.bottom).mul(sand.bottom)
+  up_to_size = middle.top.mul(silt.bottom).mul(sand.bottom)
+  up_to_sand = sand.top.mul(silt.bottom).mul(middle.bottom)
+  SandSplit(up_to_sand.sub(up_to_size), up_to_size.sub(up_to_silt), up_to_sand)
+}
+
+// Reads the amount at `size` off the same straight line as `finer_than` would. But where a cutoff
+// is on that line, it starts from the cutoff's own amount, so that no error can take it past that.
+fn finer_within_sand(size: Diameter, curve: Curve, cutoffs: Cutoffs, scale: Scale) -> Fraction {
+  bracket = curve.bracket(size)
+  (below, above) = (bracket.below.diameter, bracket.above.diameter)
+  from = if below.units < cutoffs.silt.units { cutoffs.silt } else { below }
+  to = if above.units > cutoffs.sand.units { cutoffs.sand } else { above }
+  low = finer_than(from, curve.bracket(from), scale)
+  if from == to { return low }
+
+  high = finer_than(to, curve.bracket(to), scale)
+  wider = Scale.of(sizes_used(curve, cutoffs) + sizes_around(size, bracket))
+  from_low = wider.distance(from.units, size.units)
+  to_high = wider.distance(size.units, to.units)
+  Fraction {
+    top: low.top.mul(high.bottom).mul(to_high).add(high.top.mul(low.bottom).mul(from_low)),
+    bottom: low.bottom.mul(high.bottom).mul(from_low.add(to_high)),
+  }
+}
+
 // Whether `full` is `points` with a row added for each cutoff beyond an end at 100% or 0%.
 pub spec fn is_written_out(
   full: [Measurement],
@@ -198,12 +237,12 @@ pub spec fn is_scaled(a: Mix, a_whole: WholeAmount, b: Mix, b_whole: WholeAmount
 }
 
 // The three cutoffs share a scale, since a tie can depend on ratios at more than one of them.
-fn scale_of(curve: Curve, cutoffs: Cutoffs) -> Scale {
-  Scale.of(
-    sizes_around(cutoffs.clay, curve.bracket(cutoffs.clay))
-      + sizes_around(cutoffs.silt, curve.bracket(cutoffs.silt))
-      + sizes_around(cutoffs.sand, curve.bracket(cutoffs.sand))
-  )
+fn scale_of(curve: Curve, cutoffs: Cutoffs) -> Scale { Scale.of(sizes_used(curve, cutoffs)) }
+
+fn sizes_used(curve: Curve, cutoffs: Cutoffs) -> List<logarithms.Positive> {
+  sizes_around(cutoffs.clay, curve.bracket(cutoffs.clay))
+    + sizes_around(cutoffs.silt, curve.bracket(cutoffs.silt))
+    + sizes_around(cutoffs.sand, curve.bracket(cutoffs.sand))
 }
 
 fn sizes_around(cutoff: Diameter, bracket: Bracket) -> List<logarithms.Positive> {

@@ -1,5 +1,4 @@
 import ./helpers { curve }
-import ./numbers { Number }
 
 fn usda_cutoffs() -> Cutoffs {
   Cutoffs { clay: Number.read("0.002"), silt: Number.read("0.05"), sand: Number.read("2") }
@@ -32,6 +31,38 @@ test "irrational amounts that cancel give an exact share" {
   expect double.clay.mul_int(5) == double.total().mul_int(2)
 }
 
+// The coarser sand, the finer sand and the rest, as the smallest whole numbers in that proportion.
+fn usda_split(text: Str, size: Str) -> Text {
+  split = split_sand(curve(text), usda_cutoffs(), Number.read(size))
+  rest = split.total.sub(split.coarser).sub(split.finer)
+  parts = Mix { sand: split.coarser, silt: split.finer, clay: rest }.reduced()
+  "{parts.sand}:{parts.silt}:{parts.clay}"
+}
+
+test "the sand is split exactly at a size that was measured, or is halfway between two" {
+  expect usda_split("0.002:17 0.05:60 0.1:72 2:100", "0.1") == "7:3:15"
+  expect usda_split("0.002:8 0.05:32 0.1:44 2:80 20:100", "0.1") == "9:3:8"
+  expect usda_split("0.002:10 0.05:40 0.2:70 2:100", "0.1") == "9:3:8"
+  expect usda_split("0.002:10 0.025:30 0.4:70 2:100", "0.1") == "5:1:4"
+}
+
+test "a flat curve, or one that has reached 100% or 0%, leaves a share of sand empty" {
+  expect usda_split("0.002:30 0.05:94 0.075:100", "0.1") == "0:3:47"
+  expect usda_split("0.25:0 0.5:60 2:100", each("0.1", "0.25")) == "1:0:0"
+  expect usda_split(each("0.001:100", "0.002:10 0.02:50 4:50"), "0.1") == "0:0:1"
+}
+
+test "irrational amounts that cancel give an exact share of sand" {
+  // 0.5 mm is as far from 0.2 to 0.63 as 0.05 mm is from 0.02 to 0.063, and both rise by 10.
+  split = split_sand(
+    curve("0.002:10 0.02:30 0.063:40 0.2:55 0.63:65 2:100"),
+    usda_cutoffs(),
+    Number.read("0.5"),
+  )
+
+  expect split.finer.mul_int(4) == split.total
+}
+
 // A plain version, in floats. The points are in order, and span the cutoff.
 fn model_finer(points: [(F64, F64)], cutoff: F64) -> F64 {
   at = points.find_where(point => point.0 >= cutoff) else panic("the points span the cutoff")
@@ -60,6 +91,8 @@ type Whole = Int where 1 <= it <= 100
 type Microns = Int where 1 <= it <= 4750
 data Sizes { clay: Microns, silt: Microns, sand: Microns } where clay < silt < sand
 
+type TenthsAlong = Int where 1 <= it <= 9
+
 fn millimeters(size: Microns) -> Diameter { Number.read("{size}e-3") }
 
 test "matches a model in floats, at the USDA's cutoffs or any others" (
@@ -67,6 +100,7 @@ test "matches a model in floats, at the USDA's cutoffs or any others" (
   first: Whole,
   last: Whole,
   others: Sizes,
+  tenths_along: TenthsAlong,
 ) {
   chosen = each(Sizes { clay: 2, silt: 50, sand: 2000 }, others)
   cutoffs = Cutoffs {
@@ -92,5 +126,18 @@ test "matches a model in floats, at the USDA's cutoffs or any others" (
   for (part, expected) in [(mix.clay, clay), (mix.silt, silt - clay), (mix.sand, sand - silt)] {
     share = part.divide_to_float(mix.total()) else panic("a share is at most 1")
     expect (share - expected / sand).abs() < 1e-12
+  }
+
+  // In tenths of a micron: somewhere in the sand, or on a sieve that's within it.
+  within = sizes.filter(size => chosen.silt < size < chosen.sand).map(size => 10 * size)
+  for size in within + [10 * chosen.silt + tenths_along * (chosen.sand - chosen.silt)] {
+    split = split_sand(curve(text), cutoffs, Number.read("{size}e-4"))
+    middle = model_finer(points, F64(size) / 10.0)
+    for (part, expected) in [(split.finer, middle - silt), (split.coarser, sand - middle)] {
+      share = part.divide_to_float(split.total) else panic("a share is at most 1")
+      expect (share - expected / sand).abs() < 1e-12
+    }
+
+    expect split.coarser.add(split.finer).mul(mix.total()) == mix.sand.mul(split.total)
   }
 }

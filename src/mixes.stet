@@ -33,6 +33,26 @@ pub fn Mix.reduced(self) -> Mix {
   Mix { sand: divide(@sand, common), silt: divide(@silt, common), clay: divide(@clay, common) }
 }
 
+// The sand above and below some size, each out of the `total` of the soil without its gravel.
+pub type SandSplit {
+  pub readonly coarser: Integer,
+  pub readonly finer: Integer,
+  pub readonly total: Integer,
+}
+  claim @coarser.value() >= 0 and @finer.value() >= 0 and @total.value() > 0
+
+pub fn SandSplit.new(take coarser: Integer, take finer: Integer, take total: Integer) -> SandSplit {
+  proved require coarser.value() >= 0 and finer.value() >= 0 and total.value() > 0
+
+  SandSplit { coarser, finer, total }
+}
+
+// Whether the two shares add up to exactly the mix's share of sand.
+pub spec fn SandSplit.is_sand_of(self, mix: Mix) -> Bool {
+  (@coarser.value() + @finer.value()) * (mix.sand.value() + mix.silt.value() + mix.clay.value())
+    == mix.sand.value() * @total.value()
+}
+
 pub fn divide(part: Part, common: Integer) -> Part {
   claim result.value() * common.value() == part.value()
 
