@@ -1,6 +1,6 @@
 // Rounds shares for display, so that they still total 100% and still have their class.
 import big { Integer }
-import ./mixes { Mix, Part }
+import ./mixes { Mix, Part, SandSplit }
 import ./numbers
 import ./regions { Region, class_at }
 
@@ -193,15 +193,32 @@ fn neighbors(top: Integer, bottom: Integer) -> List<Neighbor> {
   [down, up]
 }
 
-// The percentages of sand, silt and clay.
-pub fn Shares.texts(self) -> [Text; 3] {
-  [@percent(@mix.sand), @percent(@mix.silt), @percent(@mix.clay)]
+// Shares out the sand of a mix that's already rounded, so that its silt and clay stay as they are.
+// Each share takes half of the sand's rounding error, and of two ways that are as close, the finer
+// sand is rounded up.
+fn round_split(split: SandSplit, rounded: Mix) -> SandSplit {
+  whole = rounded.total()
+  twice_finer = rounded.sand.mul(split.total).add(split.finer.sub(split.coarser).mul(whole))
+  division = twice_finer.add(split.total).div_rem_floor(split.total.mul_int(2))
+    else panic("the divisor is positive")
+  SandSplit(rounded.sand.sub(division.quotient), division.quotient, whole)
 }
 
-fn Shares.percent(self, part: Part) -> Text {
+// The percentages of sand, silt and clay.
+pub fn Shares.texts(self) -> [Text; 3] {
+  total = @mix.total()
+  [@percent(@mix.sand, total), @percent(@mix.silt, total), @percent(@mix.clay, total)]
+}
+
+// The percentages of coarser and finer sand, written as the others are.
+pub fn Shares.split_texts(self, split: SandSplit) -> [Text; 2] {
+  shown = if @decimals is none { split } else { round_split(split, @mix) }
+  [@percent(shown.coarser, shown.total), @percent(shown.finer, shown.total)]
+}
+
+fn Shares.percent(self, part: Part, total: Integer) -> Text {
   if @decimals is some(decimals) { return numbers.with_point(part.decimal(), decimals) }
 
-  total = @mix.total()
   common = part.mul_int(100).magnitude.gcd(total.magnitude).to_integer()
   top = mixes.divide(part.mul_int(100), common)
   if common == total { "{top}" } else { "{top}/{mixes.divide(total, common)}" }

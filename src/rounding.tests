@@ -1,3 +1,4 @@
+import arrays
 import decimal
 import ./helpers { rows }
 
@@ -69,4 +70,52 @@ test "the printed shares are the rounded ones, and total exactly 100" (
 
   expect printed == [shares.mix.sand, shares.mix.silt, shares.mix.clay]
   expect printed[0].add(printed[1]).add(printed[2]).decimal() == "100" + "0".repeat(decimals)
+}
+
+// Takes the parts of coarser sand, finer sand, silt and clay.
+fn shown_split(parts: [Size; 4], lines: [Str], decimals: Decimals = 1) -> Text {
+  [coarser, finer, silt, clay] = parts
+  mix = Mix.of(coarser + finer, silt, clay)
+  shares = round(mix, rows(lines), decimals)
+  split = SandSplit(Integer.from_int(coarser), Integer.from_int(finer), mix.total())
+  "{shares.split_texts(split).join(" ")} {shares.texts()[1..].join(" ")}"
+}
+
+test "the two shares of sand total the sand that's shown, and a tie rounds the finer up" {
+  expect shown_split([2804, 1203, 4293, 1700], []) == "28.1 12.0 42.9 17.0"
+  expect shown_split([2806, 1207, 4287, 1700], []) == "28.0 12.1 42.9 17.0"
+  expect shown_split([2805, 1205, 4290, 1700], []) == "28.0 12.1 42.9 17.0"
+}
+
+test "an empty share of sand stays 0, whichever way the class moves the sand" {
+  expect shown_split([0, 5201, 3099, 1700], ["sandy: sand > 52"]) == "0.0 52.1 30.9 17.0"
+  expect shown_split([5201, 0, 3099, 1700], ["sandy: sand > 52"]) == "52.1 0.0 30.9 17.0"
+  expect shown_split([0, 5199, 3101, 1700], ["loamy: sand < 52"]) == "0.0 51.9 31.1 17.0"
+  expect shown_split([5199, 0, 3101, 1700], ["loamy: sand < 52"]) == "51.9 0.0 31.1 17.0"
+}
+
+test "the shares of sand get their row's extra decimals, or its fractions" {
+  expect shown_split([3000, 1506, 2797, 2697], ["corner: clay < 27, silt < 28"])
+    == "30.00 15.06 27.97 26.97"
+  even = ["even: sand <= silt <= clay <= sand"]
+  expect shown_split([3, 1, 4, 4], even) == "25 25/3 100/3 100/3"
+  expect shown_split([0, 4, 4, 4], even) == "0 100/3 100/3 100/3"
+}
+
+test "the shares of sand are the closest that total it, of all that could" (parts: [u8; 4]) {
+  [coarser, finer, silt, clay] = arrays.map(parts, part => Int(part))
+  total = coarser + finer + silt + clay
+  if total == 0 { return }
+
+  // These classes make the sand be rounded down or up, however far that is.
+  down = 100 * (coarser + finer) / total
+  class = each("any: sand >= 0", "down: sand < {down + 1}", "up: sand > {down}")
+  shares = round(Mix.of(coarser + finer, silt, clay), rows([class]), 0)
+  sand = shares.mix.sand.to_int() else panic("it's at most 100")
+  best = List.filled_by(sand + 1, at => sand - at).min_by(count => {
+    errors = [(count * total - 100 * finer).abs(), ((sand - count) * total - 100 * coarser).abs()]
+    errors[0] + errors[1]
+  }) else panic("there's a way")
+
+  expect shown_split([coarser, finer, silt, clay], [class], 0).starts_with("{sand - best} {best} ")
 }
