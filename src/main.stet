@@ -1,7 +1,11 @@
-// soil-texture --scheme FILE [--decimals N] [--wide] [SAMPLES]
+// soil-texture --scheme FILE [--decimals N] [--wide] [--split-sand SIZE] [SAMPLES]
 import cli
 import io
 import system
+import unicode
+import ./curves { Diameter }
+import ./interpolation { Cutoffs }
+import ./numbers { Number }
 import ./report { Report }
 import ./rounding { Decimals }
 import ./row_reader
@@ -17,10 +21,14 @@ data Options {
   scheme: cli.File,        // the size cutoffs and the class table, such as usda.txt
   decimals: Decimals = 1,  // decimal places to show
   wide: Bool,              // read a row for each sample, with columns such as <2um or 2-63um
+  split_sand: Text?,       // show the sand as two shares, above and below this size in mm
 }
 
 Options is cli.Cli {
-  file as "SAMPLES", scheme as "-s --scheme FILE", decimals as "-d --decimals N"
+  file as "SAMPLES",
+  scheme as "-s --scheme FILE",
+  decimals as "-d --decimals N",
+  split_sand as "--split-sand SIZE"
 }
 
 data Failure { exit_code: u8, message: Text }
@@ -41,12 +49,27 @@ fn bad_file(name: Str, problem: Str) -> Failure {
   Failure { exit_code: bad_input, message: "{name}: {problem}" }
 }
 
+fn read_split_size(text: Str, cutoffs: Cutoffs) -> Diameter {
+  size = Number.read(unicode.trim(text)) catch e { fail bad_split_size(text, e.message) }
+  if not cutoffs.is_within_sand(size) {
+    limits = "above the {cutoffs.silt} mm silt cutoff and below the {cutoffs.sand} mm sand cutoff"
+    fail bad_split_size(text, "has to be {limits}")
+  }
+
+  size
+}
+
+fn bad_split_size(text: Str, problem: Str) -> Failure {
+  Failure { exit_code: bad_input, message: "--split-sand '{text}' {problem}" }
+}
+
 fn run(options: Options) {
   scheme_name = options.scheme.text()
   scheme = schemes.read(read_text(options.scheme.path(), scheme_name)) catch schemes.BadScheme(e) {
     fail bad_file(scheme_name, e.message)
   }
 
+  split_at = options.split_sand.map(size => read_split_size(size, scheme.cutoffs))
   file = if options.file is some(named) { named.file() } else { none }
   file_name = file?.text() else "standard input"
   text = read_text(file?.path(), file_name)
@@ -63,7 +86,7 @@ fn run(options: Options) {
     Log.line("soil-texture: warning: {system.unquoted_line(warning)}")
   }
 
-  results = Report.of(sheet.samples, scheme, options.decimals)
+  results = Report.of(sheet.samples, scheme, options.decimals, split_at)
   io.with_stdout(print => print(results.text)) catch e {
     fail Failure { exit_code: output_lost, message: "the output is incomplete: {e.text()}" }
   }

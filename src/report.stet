@@ -1,7 +1,7 @@
 // Classifies samples, and writes a CSV row for each.
 import csv
 import printf
-import ./curves { Curve }
+import ./curves { Curve, Diameter }
 import ./interpolation { Cutoffs }
 import ./regions { class_at }
 import ./rounding { Decimals }
@@ -18,23 +18,42 @@ spec fn is_valid(sample: Sample, cutoffs: Cutoffs) -> Bool {
     and not interpolation.is_all_gravel(sample.measurements, cutoffs)
 }
 
-pub fn Report.of(samples: [Sample], scheme: Scheme, decimals: Decimals) -> Report {
+// With `split_at`, the sand is shown as two shares, above and below that size.
+pub fn Report.of(
+  samples: [Sample],
+  scheme: Scheme,
+  decimals: Decimals,
+  split_at: Diameter? = none,
+) -> Report {
   claim result.refused == samples.count(sample => not is_valid(sample, scheme.cutoffs))
 
+  sands: List<Text> = if split_at is none { ["sand"] } else { ["coarser_sand", "finer_sand"] }
   var writer = csv.Writer.for_people(',', line_ending: :lf), refused = 0
-  write_row(edit writer, ["sample", "sand", "silt", "clay", "class", "refusal"])
+  write_row(edit writer, ["sample"] + sands + ["silt", "clay", "class", "refusal"])
   for sample in samples {
-    texture = classify(sample, scheme, decimals) catch reason {
-      write_row(edit writer, [sample.name, "", "", "", "", "{reason}"])
+    row = row_of(sample, scheme, decimals, split_at) catch reason {
+      write_row(edit writer, [sample.name] + List.filled(sands.size, "") + ["", "", "", "{reason}"])
       refused += 1
       continue
     }
 
-    [sand, silt, clay] = texture.shares.texts()
-    write_row(edit writer, [sample.name, sand, silt, clay, texture.class, ""])
+    write_row(edit writer, [sample.name] + row.sands + [row.silt, row.clay, row.class, ""])
   }
 
   Report { text: writer.take_text(), refused }
+}
+
+// What's printed for a sample that gets a class.
+data Row { sands: List<Text>, silt: Text, clay: Text, class: Text }
+
+fn row_of(sample: Sample, scheme: Scheme, decimals: Decimals, split_at: Diameter?) -> Row {
+  texture = classify(sample, scheme, decimals)
+  [sand, silt, clay] = texture.shares.texts()
+  size = split_at else return Row { sands: [sand], silt, clay, class: texture.class }
+  curve = Curve.of(sample.measurements, sample.whole)
+  split = interpolation.split_sand(curve, scheme.cutoffs, size)
+  [coarser, finer] = texture.shares.split_texts(split)
+  Row { sands: [coarser, finer], silt, clay, class: texture.class }
 }
 
 fn classify(sample: Sample, scheme: Scheme, decimals: Decimals) -> Texture {
