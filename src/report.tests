@@ -1,12 +1,13 @@
+import big
 import decimal
 import random
 import ./helpers { usda }
 import ./numbers { Number }
 import ./wide
 
-fn report_of(rows: [Text]) -> Text {
+fn report_of(rows: [Text], split_at: Diameter? = none) -> Text {
   text = "sample,diameter_mm,percent_finer\n" + rows.join("\n")
-  Report.of(samples.read(text).samples, usda(), 1).text
+  Report.of(samples.read(text).samples, usda(), 1, split_at).text
 }
 
 // Takes the size columns, each as its heading and its cell, and puts them in a random order.
@@ -15,12 +16,13 @@ fn wide_report_of(
   columns: [(Text, Text)],
   scheme: Scheme,
   edit rng: random.Rng,
+  split_at: Diameter? = none,
 ) -> Text {
   var all: List<(Text, Text)> = copy columns
   all.extend([("sample", name), ("depth", "0-20")])
   rng.shuffle(edit all)
   text = all.map(column => column.0).join(",") + "\n" + all.map(column => column.1).join(",")
-  Report.of(wide.read(text).samples, scheme, 1).text
+  Report.of(wide.read(text).samples, scheme, 1, split_at).text
 }
 
 type Spelling = plain | padded | exponent | signed
@@ -167,6 +169,29 @@ test "shares are right to 50 places, even between the closest diameters" {
   ]
 }
 
+// The expected digits are from Python's decimal module.
+test "the shares of sand are right to 50 places" {
+  sample = Sample {
+    name: "A",
+    measurements: helpers.curve("0.002:10 0.02:30 0.63:70 4.75:95").points,
+  }
+
+  expect row_of(sample, usda(), 50, Number.read("0.1")).sands == [
+    "42.27426882285205411922527952742564712122700908961124",
+    "9.53374047868687509599219933659643252009517050300550",
+  ]
+}
+
+test "sand that's split evenly between two irrational amounts is a tie" {
+  cutoffs = Cutoffs { ..usda().cutoffs, silt: Number.read("0.02") }
+  sample = Sample { name: "A", measurements: helpers.curve("0.002:10 0.009:20 6.3:90").points }
+  for decimals in 0..=50 {
+    sands = row_of(sample, Scheme { ..usda(), cutoffs }, decimals, Number.read("0.2")).sands
+    extra = units_of(sands[1], decimals).sub(units_of(sands[0], decimals))
+    expect extra.to_int() is some(0 | 1)
+  }
+}
+
 table Name | written: Str {
   upper    | "A"
   lower    | "a"
@@ -224,6 +249,44 @@ type SieveIndex = Int where 0 <= it < sieves.size
 type AmountIndex = Int where 0 <= it < amounts.size
 type Readings = List<(SieveIndex, AmountIndex)> where 1 <= it.size <= 4
 
+// No split, or one that's on a sieve or between two.
+fn each_split() -> Diameter? {
+  size = each("", "0.063", "0.25")
+  if size.is_empty() { none } else { Number.read(size) }
+}
+
+test "splitting the sand leaves the rest of the row, and its two shares total it" (
+  readings: Readings,
+  decimals: Decimals,
+) {
+  sizes = readings.map(reading => sieves[reading.0]).sorted()
+  drawn = readings.map(reading => reading.1)
+  percents = each(drawn.sorted(), drawn).map(at => amounts[at])
+  rows = List.filled_by(sizes.size, at => "A,{sizes[at]}e-3,{percents[at]}\n").join("")
+  ends = each("", "A,0.0005,0\nA,9.5,100\n")
+  found = samples.read("sample,diameter_mm,percent_finer\n{rows}{ends}").samples
+  scheme = usda()
+  whole = Report.of(found, scheme, decimals)
+  before = whole.text.lines()[1].split(',').list()
+  for size in ["0.05" + "0".repeat(27) + "1", "0.063", "0.25", "1." + "9".repeat(30)] {
+    split = Report.of(found, scheme, decimals, Number.read(size))
+    after = split.text.lines()[1].split(',').list()
+    expect split.refused == whole.refused and after[3..] == before[2..]
+    if whole.refused == 0 {
+      expect units_of(after[1], decimals).add(units_of(after[2], decimals))
+        == units_of(before[1], decimals)
+    } else {
+      expect after[..3] == ["A", "", ""]
+    }
+  }
+}
+
+// Reads a printed share, which can't have a sign.
+fn units_of(share: Str, fewest_decimals: Int) -> big.Integer {
+  expect share[0].is_digit() and (share.cut('.').1 else "").size >= fewest_decimals
+  big.Integer.parse_decimal(share.replace(".", "")) else panic("it's a number")
+}
+
 test "a sample gets the row that it would with its rows beyond 100% or 0% written out" (
   readings: Readings,
 ) {
@@ -238,7 +301,8 @@ test "a sample gets the row that it would with its rows beyond 100% or 0% writte
     if cutoff > sizes[last] and percents[last] == "100" { written_out.push("A,{cutoff}e-3,100") }
   }
 
-  expect report_of(rows) == report_of(written_out)
+  split_at = each_split()
+  expect report_of(rows, split_at) == report_of(written_out, split_at)
 }
 
 // A heading's sizes, given in microns, in either unit.
@@ -260,7 +324,8 @@ test "a wide row of percent finer gets the row that its measurements would, one 
     columns.push(("<{in_any_unit([size], edit rng)}", percents[at]))
   }
 
-  expect wide_report_of("A", columns, usda(), edit rng) == report_of(rows)
+  split_at = each_split()
+  expect wide_report_of("A", columns, usda(), edit rng, split_at) == report_of(rows, split_at)
 }
 
 // Tenths of a percent. No fraction is over 99%, which scaling could put out of range.
@@ -293,7 +358,8 @@ test "a row of fractions gets the row that its running totals would, one to a ro
     columns.push((">{in_any_unit([size_before], edit rng)}", "{(1000 - finer_before) * total}e-4"))
   }
 
-  expect wide_report_of("A", columns, usda(), edit rng) == report_of(rows)
+  split_at = each_split()
+  expect wide_report_of("A", columns, usda(), edit rng, split_at) == report_of(rows, split_at)
 }
 
 // Any size and any percentage that can be written, as counts of their last decimal place.
@@ -323,5 +389,9 @@ test "a valid sample gets a class, however close or far apart its sizes and the 
   rng.shuffle(edit sizes)
   chosen = sizes[..3].sorted_by(size => size.units)
   cutoffs = Cutoffs { clay: chosen[0], silt: chosen[1], sand: chosen[2] }
-  expect classify(sample, Scheme { ..usda(), cutoffs }, 1) succeeds
+  scheme = Scheme { ..usda(), cutoffs }
+  expect classify(sample, scheme, 1) succeeds
+  for size in sizes.filter(size => cutoffs.is_within_sand(size)) {
+    expect row_of(sample, scheme, 1, size) succeeds
+  }
 }
