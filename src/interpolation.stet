@@ -1,5 +1,5 @@
 // Turns a grading curve into shares of sand, silt and clay.
-part proofs/interpolation
+part proofs/interpolation, proofs/sand_split
 
 import big { Integer }
 import ./curves { Bracket, Curve, Diameter, Measurement, WholeAmount }
@@ -115,37 +115,122 @@ pub fn mix_of(curve: Curve, cutoffs: Cutoffs) -> Mix {
 // Divides the sand that `mix_of` finds into what's above and below `size`.
 pub fn split_sand(curve: Curve, cutoffs: Cutoffs, size: Diameter) -> SandSplit {
   require cutoffs.is_within_sand(size)
+  proved require mix_of(curve, cutoffs) returns _
+
+  claim succeeds
+  claim if succeeds { result.is_sand_of(mix_of(curve, cutoffs)) }
+
+  // What's left without the coarser sand contradicts nothing that was measured.
+  claim if succeeds {
+    total = result.total.value()
+    fits(total - result.coarser.value(), total, curve.points, size, cutoffs.sand)
+  }
 
   // With `size` in this scale, the logarithms' last bits would differ from those that gave the mix.
   scale = scale_of(curve, cutoffs)
   silt = finer_than(cutoffs.silt, curve.bracket(cutoffs.silt), scale)
   sand = finer_than(cutoffs.sand, curve.bracket(cutoffs.sand), scale)
+  spec mix = mix_of(curve, cutoffs)
+  proof sand_is_in_order(finer_than(cutoffs.clay, curve.bracket(cutoffs.clay), scale), silt, sand)
   middle = finer_within_sand(size, curve, cutoffs, scale)
+  split = split_between(silt, middle, sand)
+
+  spec total = split.total.value()
+  proof same_quotient_is_same_sand(split, mix, silt, sand)
+  proof neighbors_are_enough(middle, curve, size, curve.bracket(size))
+  proof neighbors_are_enough(sand, curve, cutoffs.sand, curve.bracket(cutoffs.sand))
+  proof quotient_fits(
+    total - split.coarser.value(),
+    total,
+    middle,
+    sand,
+    curve.points,
+    size,
+    cutoffs.sand,
+  )
+  split
+}
+
+// Takes the amounts that are finer than the silt cutoff, the chosen size and the sand cutoff.
+fn split_between(silt: Fraction, middle: Fraction, sand: Fraction) -> SandSplit {
+  proved require is_at_most(silt, middle) and is_at_most(middle, sand) and sand.top.value() > 0
+
+  spec total = result.total.value()
+  claim if middle.top.value() >= 0 { result.coarser.value() <= total }
+  claim is_quotient(total - result.coarser.value(), total, middle, sand)
+  claim is_quotient(total - result.coarser.value() - result.finer.value(), total, silt, sand)
 
   up_to_silt = silt.top.mul(middle.bottom).mul(sand.bottom)
   up_to_size = middle.top.mul(silt.bottom).mul(sand.bottom)
-  up_to_sand = sand.top.mul(silt.bottom).mul(middle.bottom)
+  up_to_sand = sand.top.mul(middle.bottom).mul(silt.bottom)
+  proof mul_monotonic(
+    silt.top.value() * middle.bottom.value(),
+    middle.top.value() * silt.bottom.value(),
+    sand.bottom.value(),
+  )
+  proof mul_monotonic(
+    middle.top.value() * sand.bottom.value(),
+    sand.top.value() * middle.bottom.value(),
+    silt.bottom.value(),
+  )
   SandSplit(up_to_sand.sub(up_to_size), up_to_size.sub(up_to_silt), up_to_sand)
 }
 
 // Reads the amount at `size` off the same straight line as `finer_than` would. But where a cutoff
 // is on that line, it starts from the cutoff's own amount, so that no error can take it past that.
 fn finer_within_sand(size: Diameter, curve: Curve, cutoffs: Cutoffs, scale: Scale) -> Fraction {
+  proved require cutoffs.silt.units < size.units < cutoffs.sand.units
+  proved require spans(curve.points, curve.whole, cutoffs)
+
+  claim succeeds
+  claim if succeeds
+      and finer_than(cutoffs.silt, curve.bracket(cutoffs.silt), scale) returns silt
+      and finer_than(cutoffs.sand, curve.bracket(cutoffs.sand), scale) returns sand
+      and is_at_most(silt, sand) {
+    is_at_most(silt, result)
+      and is_at_most(result, sand)
+      and is_in_bracket(result, curve.bracket(size))
+  }
+
   bracket = curve.bracket(size)
   (below, above) = (bracket.below.diameter, bracket.above.diameter)
   from = if below.units < cutoffs.silt.units { cutoffs.silt } else { below }
   to = if above.units > cutoffs.sand.units { cutoffs.sand } else { above }
   low = finer_than(from, curve.bracket(from), scale)
+  proof ends_are_in_order(curve, cutoffs, size, from, to, scale)
   if from == to { return low }
 
   high = finer_than(to, curve.bracket(to), scale)
   wider = Scale.of(sizes_used(curve, cutoffs) + sizes_around(size, bracket))
-  from_low = wider.distance(from.units, size.units)
-  to_high = wider.distance(size.units, to.units)
-  Fraction {
+  middle =
+    blend(low, high, wider.distance(from.units, size.units), wider.distance(size.units, to.units))
+  proof order_carries(finer_than(cutoffs.silt, curve.bracket(cutoffs.silt), scale), low, middle)
+  proof order_carries(middle, high, finer_than(cutoffs.sand, curve.bracket(cutoffs.sand), scale))
+  proof stays_in_bracket(low, middle, high, bracket)
+  middle
+}
+
+// The amount on the straight line from `low` to `high`, at these distances from its two ends.
+fn blend(low: Fraction, high: Fraction, from_low: Integer, to_high: Integer) -> Fraction {
+  proved require from_low.value() >= 0 and to_high.value() >= 0
+
+  claim if is_at_most(low, high) { is_at_most(low, result) and is_at_most(result, high) }
+
+  middle = Fraction {
     top: low.top.mul(high.bottom).mul(to_high).add(high.top.mul(low.bottom).mul(from_low)),
     bottom: low.bottom.mul(high.bottom).mul(from_low.add(to_high)),
   }
+
+  proof mean_is_between(low, middle, high, from_low.value(), to_high.value())
+  middle
+}
+
+spec fn is_at_most(a: Fraction, b: Fraction) -> Bool {
+  a.top.value() * b.bottom.value() <= b.top.value() * a.bottom.value()
+}
+
+spec fn is_in_bracket(amount: Fraction, bracket: Bracket) -> Bool {
+  is_between(amount, bracket.below.finer.units, bracket.above.finer.units)
 }
 
 // Whether `full` is `points` with a row added for each cutoff beyond an end at 100% or 0%.

@@ -47,11 +47,25 @@ pub fn Report.of(
 data Row { sands: List<Text>, silt: Text, clay: Text, class: Text }
 
 fn row_of(sample: Sample, scheme: Scheme, decimals: Decimals, split_at: Diameter?) -> Row {
+  // Whatever the split, it changes neither the verdict nor the silt, the clay or the class.
+  claim succeeds == is_valid(sample, scheme.cutoffs)
+  claim if succeeds {
+    unsplit = classify(sample, scheme, decimals)
+    texts = unsplit.shares.texts()
+    result.silt == texts[1] and result.clay == texts[2] and result.class == unsplit.class
+  }
+
   texture = classify(sample, scheme, decimals)
   [sand, silt, clay] = texture.shares.texts()
   size = split_at else return Row { sands: [sand], silt, clay, class: texture.class }
   curve = Curve.of(sample.measurements, sample.whole)
   split = interpolation.split_sand(curve, scheme.cutoffs, size)
+  proof rounding.any_split_can_be_shown(
+    texture.shares,
+    interpolation.mix_of(curve, scheme.cutoffs),
+    decimals,
+    split,
+  )
   [coarser, finer] = texture.shares.split_texts(split)
   Row { sands: [coarser, finer], silt, clay, class: texture.class }
 }

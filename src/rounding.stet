@@ -193,15 +193,48 @@ fn neighbors(top: Integer, bottom: Integer) -> List<Neighbor> {
   [down, up]
 }
 
+// Whether `shown` adds up to the rounded sand, with each share less than a unit from the true one.
+spec fn is_split_rounding(shown: SandSplit, split: SandSplit, rounded: Mix) -> Bool {
+  whole = rounded.sand.value() + rounded.silt.value() + rounded.clay.value()
+  shown.total.value() == whole
+    and shown.coarser.value() + shown.finer.value() == rounded.sand.value()
+    and is_next_to(shown.coarser.value(), split.coarser.value() * whole, split.total.value())
+    and is_next_to(shown.finer.value(), split.finer.value() * whole, split.total.value())
+}
+
 // Shares out the sand of a mix that's already rounded, so that its silt and clay stay as they are.
 // Each share takes half of the sand's rounding error, and of two ways that are as close, the finer
 // sand is rounded up.
 fn round_split(split: SandSplit, rounded: Mix) -> SandSplit {
+  spec total = rounded.sand.value() + rounded.silt.value() + rounded.clay.value()
+  spec sand = (split.coarser.value() + split.finer.value()) * total
+
+  proved require is_next_to(rounded.sand.value(), sand, split.total.value())
+
+  claim is_split_rounding(result, split, rounded)
+
   whole = rounded.total()
   twice_finer = rounded.sand.mul(split.total).add(split.finer.sub(split.coarser).mul(whole))
   division = twice_finer.add(split.total).div_rem_floor(split.total.mul_int(2))
     else panic("the divisor is positive")
-  SandSplit(rounded.sand.sub(division.quotient), division.quotient, whole)
+  finer = division.quotient
+  proof halves_are_near(
+    rounded.sand.value(),
+    finer.value(),
+    split.coarser.value() * total,
+    split.finer.value() * total,
+    split.total.value(),
+  )
+  SandSplit(rounded.sand.sub(finer), finer, whole)
+}
+
+// `sand` and `count` are rounded, and the true shares are coarser / bottom and finer / bottom.
+proof fn halves_are_near(sand: Int, count: Int, coarser: Int, finer: Int, bottom: Int) {
+  require is_next_to(sand, coarser + finer, bottom), coarser >= 0, finer >= 0
+  require -bottom <= sand * bottom + finer - coarser - 2 * count * bottom < bottom
+
+  claim is_next_to(count, finer, bottom) and is_next_to(sand - count, coarser, bottom)
+  claim 0 <= count <= sand
 }
 
 // The percentages of sand, silt and clay.
@@ -210,8 +243,44 @@ pub fn Shares.texts(self) -> [Text; 3] {
   [@percent(@mix.sand, total), @percent(@mix.silt, total), @percent(@mix.clay, total)]
 }
 
+// Whether the sand, if it's rounded, is a rounding of these two shares' total.
+pub spec fn Shares.can_show(self, split: SandSplit) -> Bool {
+  whole = @mix.sand.value() + @mix.silt.value() + @mix.clay.value()
+  sand = split.coarser.value() + split.finer.value()
+  @decimals is none or is_next_to(@mix.sand.value(), sand * whole, split.total.value())
+}
+
+pub proof fn any_split_can_be_shown(shares: Shares, mix: Mix, decimals: Int, split: SandSplit) {
+  require shares.show(mix, decimals), split.is_sand_of(mix)
+
+  claim shares.can_show(split)
+
+  if shares.decimals is some(places) {
+    whole = hundred_percent(places)
+    same_ratio_is_as_near(
+      shares.mix.sand.value(),
+      mix.sand.value() * whole,
+      mix.sand.value() + mix.silt.value() + mix.clay.value(),
+      (split.coarser.value() + split.finer.value()) * whole,
+      split.total.value(),
+    )
+  }
+}
+
+proof fn same_ratio_is_as_near(count: Int, a: Int, b: Int, c: Int, d: Int) {
+  require is_next_to(count, a, b), a * d == c * b, d > 0
+
+  claim is_next_to(count, c, d)
+
+  prove (count * d - c) * b == (count * b - a) * d
+  prove (count * b - a + b) * d > 0 and (b - count * b + a) * d > 0
+  prove (count * d - c + d) * b > 0 and (d - count * d + c) * b > 0
+}
+
 // The percentages of coarser and finer sand, written as the others are.
 pub fn Shares.split_texts(self, split: SandSplit) -> [Text; 2] {
+  proved require @can_show(split)
+
   shown = if @decimals is none { split } else { round_split(split, @mix) }
   [@percent(shown.coarser, shown.total), @percent(shown.finer, shown.total)]
 }
