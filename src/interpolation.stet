@@ -205,6 +205,8 @@ fn finer_within_sand(size: Diameter, curve: Curve, cutoffs: Cutoffs, scale: Scal
   middle =
     blend(low, high, wider.distance(from.units, size.units), wider.distance(size.units, to.units))
   proof order_carries(finer_than(cutoffs.silt, curve.bracket(cutoffs.silt), scale), low, middle)
+
+  // The same holds at the coarse end.
   proof order_carries(middle, high, finer_than(cutoffs.sand, curve.bracket(cutoffs.sand), scale))
   proof stays_in_bracket(low, middle, high, bracket)
   middle

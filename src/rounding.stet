@@ -271,10 +271,6 @@ proof fn same_ratio_is_as_near(count: Int, a: Int, b: Int, c: Int, d: Int) {
   require is_next_to(count, a, b), a * d == c * b, d > 0
 
   claim is_next_to(count, c, d)
-
-  prove (count * d - c) * b == (count * b - a) * d
-  prove (count * b - a + b) * d > 0 and (b - count * b + a) * d > 0
-  prove (count * d - c + d) * b > 0 and (d - count * d + c) * b > 0
 }
 
 // The percentages of coarser and finer sand, written as the others are.

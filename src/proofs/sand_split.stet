@@ -37,8 +37,6 @@ proof fn equal_ratios(a: Int, b: Int, c: Int, d: Int, top: Int, bottom: Int) {
   require a * bottom == b * top, c * bottom == d * top, bottom > 0
 
   claim a * d == c * b
-
-  prove (a * d - c * b) * bottom == 0
 }
 
 proof fn mean_is_between(
@@ -61,20 +59,7 @@ proof fn mean_is_between(
 }
 
 proof fn order_carries(a: Fraction, b: Fraction, c: Fraction) {
-  claim if is_at_most(a, b) and is_at_most(b, c) { is_at_most(a, c) } by {
-    mul_monotonic(
-      a.top.value() * b.bottom.value(),
-      b.top.value() * a.bottom.value(),
-      c.bottom.value(),
-    )
-    mul_monotonic(
-      b.top.value() * c.bottom.value(),
-      c.top.value() * b.bottom.value(),
-      a.bottom.value(),
-    )
-    prove (c.top.value() * a.bottom.value() - a.top.value() * c.bottom.value()) * b.bottom.value()
-      >= 0
-  }
+  claim if is_at_most(a, b) and is_at_most(b, c) { is_at_most(a, c) }
 }
 
 // Amounts at two sizes are in order if one of the sizes was measured, or is implied.
@@ -112,7 +97,6 @@ proof fn limit_separates(a: Fraction, limit: Int, b: Fraction) {
   claim is_at_most(a, b)
 
   mul_monotonic(a.top.value(), limit * a.bottom.value(), b.bottom.value())
-  mul_monotonic(limit * b.bottom.value(), b.top.value(), a.bottom.value())
 }
 
 // Each end is a cutoff, or else the measurement nearest to `size` on that side.
