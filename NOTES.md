@@ -49,7 +49,9 @@ None.
 - A line of the class table that no soil can meet is refused, as a likely typing mistake.
 - Of two roundings that are as close, the one that rounds clay up wins, and then silt.
 - The two sand shares are rounded last, to total the sand that would be shown without the split. Of
-  two ways that are as close, the one that rounds the finer sand up wins.
+  two ways that are as close, the one that rounds the finer sand up wins. A tie that needs
+  interpolated amounts to cancel, between different pairs of sieves, may instead be settled by the
+  logarithms' last bits, in the same way each time.
 - The size for `--split-sand` is trimmed, as a cell is, and is checked before any sample is read.
 - If no rounding of up to 50 places keeps the class, the shares are printed as fractions, such as
   `100/3`. That takes a corner or an edge that decimals can't express, or a sample that misses a

@@ -17,7 +17,8 @@ prints
     sieves only,,,,,no measurement at or below the 0.002 mm cutoff
 
 With no file of samples, it reads standard input. `--decimals N` shows N places in place of one,
-and `--wide` reads [a sheet with a row for each sample](#a-row-for-each-sample).
+`--wide` reads [a sheet with a row for each sample](#a-row-for-each-sample), and `--split-sand SIZE`
+shows [the sand as two shares](#splitting-the-sand).
 It exits with 0 if every sample got a class, 1 if any was refused (as here), 2 if an option or a
 whole file can't be used, and 3 if the output couldn't be written. A closed pipe, as with `| head`,
 ends it quietly with 141.
@@ -96,6 +97,27 @@ overlap, or the run stops. A row is refused if a cell is empty, or unless its ce
 101, either with or without the `>` column. Its measurements are the running totals, as exact
 percentages of the total of all its cells. So with no `>` column, or 0 in it, the curve ends at 100%.
 
+## Splitting the sand
+`--split-sand SIZE` shows the sand above and below SIZE millimeters, in place of the `sand` column.
+At 0.1, the finer share is the USDA's very fine sand.
+
+    out/soil-texture --scheme usda.txt --split-sand 0.1 example.csv
+
+prints
+
+    sample,coarser_sand,finer_sand,silt,clay,class,refusal
+    north field,32.5,7.5,43.0,17.0,loam,
+    river bank,59.6,11.9,21.1,7.4,sandy loam,
+    on the line,32.5,7.5,33.0,27.0,clay loam,
+    mixed up,,,,,,35% finer than 0.002 mm contradicts 30% finer than 0.05 mm
+    sieves only,,,,,,no measurement at or below the 0.002 mm cutoff
+
+SIZE is written as a diameter is. It has to be above the scheme's silt cutoff and below its sand
+cutoff, or the run stops. The amount finer than it is interpolated as it is for a cutoff, so the lab
+needn't have used that sieve. Both shares are percentages of the soil without its gravel. They have
+their row's decimals, and add up to the sand that would be shown without the option. The rest of the
+row doesn't change.
+
 ## The scheme
 The scheme file has the three size cutoffs, in millimeters, and the class table. [usda.txt](usda.txt)
 is the whole USDA system, and has lines like these:
@@ -128,7 +150,7 @@ can happen beside a corner, that row gets more decimals.
 The proofs start from the numbers and bounds that were read, and stop before anything is printed.
 They rule out wrong answers, but not that the program stops with an internal error.
 
-Proved, for any cutoffs and any table:
+Proved, for any cutoffs and any table, of the shares of sand, silt and clay:
 - A sample is refused exactly when it has a bad row, two of its measurements contradict each other,
   it's all gravel, or it stops short: of the clay cutoff above 0%, or of the sand cutoff below 100%.
   Otherwise it gets a class. Two measurements that are named as contradictory are the sample's, and
@@ -154,11 +176,20 @@ Proved, for any cutoffs and any table:
   No rounding that keeps the class moves them less in total, and a row gets extra decimals only if
   every rounding with fewer would change its class.
 
+Proved of `--split-sand`, for any size:
+- It never changes whether a sample is refused, or its silt, clay or class. That a refusal gives the
+  same reason is only tested.
+- Neither share of sand is negative, before or after rounding.
+- Unrounded, the two total exactly the sand, and the coarser never contradicts a measurement. If
+  SIZE and the sand cutoff were measured, that makes it exactly the measured one.
+- Rounded, they total exactly the rounded sand, and each is less than one in the last place from its
+  true value.
+
 Checked on every call:
 - The rounded shares have the same class as the unrounded ones.
-- Three facts that the proofs rely on: the computed logarithms keep sizes in order, an edge crosses
-  the outline of an area at most twice, and a common divisor leaves no remainder. If one were false,
-  the program would stop, and not give a wrong class.
+- Four facts that the proofs rely on: the computed logarithms keep sizes in order, the amounts at the
+  three cutoffs are in order, an edge crosses the outline of an area at most twice, and a common
+  divisor leaves no remainder. If one were false, the program would stop, and not give a wrong class.
 
 Only tested:
 - Reading the numbers, the options and the two files, and so that a number's spelling doesn't matter.
@@ -171,6 +202,9 @@ Only tested:
   versions in floats, against reference digits, and on exact ties.
 - That no valid sample stops the program, even with the closest or furthest sizes and cutoffs.
 - Which of two equally close roundings wins.
+- Where the amount at SIZE lies between its two measurements, and that the shares of sand are rounded
+  in the closest way. Also that they're the same in a wide sheet, or with the rows beyond 100% or 0%
+  written out.
 - Finding a table's overlaps and impossible lines, that a sound table is accepted, and that an
   example soil shows its flaw. The generated tables have sloping edges too.
 - That usda.txt is the USDA triangle, at every half percent, against a second version of the rules.
