@@ -1,4 +1,3 @@
-import arrays
 import decimal
 import ./helpers { rows }
 
@@ -103,7 +102,7 @@ test "the shares of sand get their row's extra decimals, or its fractions" {
 }
 
 test "the shares of sand are the closest that total it, of all that could" (parts: [u8; 4]) {
-  [coarser, finer, silt, clay] = arrays.map(parts, part => Int(part))
+  [coarser, finer, silt, clay] = [Int(parts[0]), Int(parts[1]), Int(parts[2]), Int(parts[3])]
   total = coarser + finer + silt + clay
   if total == 0 { return }
 
