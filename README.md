@@ -187,9 +187,10 @@ Proved of `--split-sand`, for any size:
 
 Checked on every call:
 - The rounded shares have the same class as the unrounded ones.
-- Four facts that the proofs rely on: the computed logarithms keep sizes in order, the amounts at the
-  three cutoffs are in order, an edge crosses the outline of an area at most twice, and a common
-  divisor leaves no remainder. If one were false, the program would stop, and not give a wrong class.
+- Four facts that the proofs rely on: the computed logarithms keep sizes in order, the amounts at
+  the three cutoffs are in order, an edge crosses the outline of an area at most twice, and a common
+  divisor leaves no remainder. If one were false, the program would stop, and not give a wrong
+  class.
 
 Only tested:
 - Reading the numbers, the options and the two files, and so that a number's spelling doesn't matter.
@@ -202,9 +203,9 @@ Only tested:
   versions in floats, against reference digits, and on exact ties.
 - That no valid sample stops the program, even with the closest or furthest sizes and cutoffs.
 - Which of two equally close roundings wins.
-- Where the amount at SIZE lies between its two measurements, and that the shares of sand are rounded
-  in the closest way. Also that they're the same in a wide sheet, or with the rows beyond 100% or 0%
-  written out.
+- Where the amount at SIZE lies between its two measurements, and that the shares of sand are
+  rounded in the closest way. Also that they're the same in a wide sheet, or with the rows beyond
+  100% or 0% written out.
 - Finding a table's overlaps and impossible lines, that a sound table is accepted, and that an
   example soil shows its flaw. The generated tables have sloping edges too.
 - That usda.txt is the USDA triangle, at every half percent, against a second version of the rules.
