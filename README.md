@@ -148,16 +148,15 @@ can happen beside a corner, that row gets more decimals.
 
 ## What's proved, and what isn't
 The proofs start from the numbers and bounds that were read, and stop before anything is printed.
-They rule out wrong answers, but not that the program stops with an internal error.
+They take the logarithms as computed, and don't rule out a stop with an internal error.
 
 Proved, for any cutoffs and any table, of the shares of sand, silt and clay:
 - A sample is refused exactly when it has a bad row, two of its measurements contradict each other,
-  it's all gravel, or it stops short: of the clay cutoff above 0%, or of the sand cutoff below 100%.
-  Otherwise it gets a class. Two measurements that are named as contradictory are the sample's, and
-  do contradict each other.
-- A sample that has reached 100% or 0% gets a class exactly when it would with the rows for the
-  cutoffs beyond written out, and the same class and shares. That a refusal gives the same reason is
-  only tested.
+  it's all gravel, or it doesn't span the cutoffs. To span them, it has to go down to the clay
+  cutoff or to 0%, and up to the sand cutoff or to 100%. Every other sample gets a class.
+- Two measurements that are named as contradictory are the sample's, and do contradict each other.
+- If a sample has reached 100% or 0%, writing out its rows for the cutoffs beyond doesn't change its
+  class, its shares or whether it's refused.
 - A table that's accepted has a class for every soil, including those on edges and corners. A line
   is refused as impossible only if no soil meets it.
 - The class is that of the first line whose bounds hold the unrounded shares, and equal shares get
@@ -167,23 +166,22 @@ Proved, for any cutoffs and any table, of the shares of sand, silt and clay:
   amounts' exact proportions without gravel.
 - The shares never contradict a measurement. If all three cutoffs were measured, that makes them
   exactly the measured ones.
-- Fractions are accepted exactly when they total from 99 to 101, with or without the `>` column.
-  Their running totals and their total are exact, and with the sizes in increasing order they can't
-  contradict each other. Putting a sheet's columns in that order is only tested.
+- A row of fractions passes the check on its total exactly when that's from 99 to 101, with or
+  without the `>` column. The fractions are added up exactly, and if they go from fine to coarse,
+  their running totals can't contradict each other. Putting them in that order is only tested.
 - Two samples whose measurements are the same percentages of different totals are both refused, or
   get the same class and unrounded shares. That they're printed the same is only tested.
-- Rounded shares total exactly 100, and each is less than one in the last place from its true value.
+- Rounded shares total exactly 100, and rounding moves each by less than one in the last place.
   No rounding that keeps the class moves them less in total, and a row gets extra decimals only if
   every rounding with fewer would change its class.
 
-Proved of `--split-sand`, for any size:
-- It never changes whether a sample is refused, or its silt, clay or class. That a refusal gives the
-  same reason is only tested.
+Proved of `--split-sand`, for any size between the silt and sand cutoffs:
+- It never changes whether a sample is refused, or its silt, clay or class.
 - Neither share of sand is negative, before or after rounding.
 - Unrounded, the two total exactly the sand, and the coarser never contradicts a measurement. If
   SIZE and the sand cutoff were measured, that makes it exactly the measured one.
-- Rounded, they total exactly the rounded sand, and each is less than one in the last place from its
-  true value.
+- Rounded, they total exactly the rounded sand, and each has moved by less than one in the last
+  place.
 
 Checked on every call:
 - The rounded shares have the same class as the unrounded ones.
@@ -198,9 +196,12 @@ Only tested:
   and that each row gets the result that its measurements would if written one to a row.
 - That quotes can't hide a row that has all its cells without an error.
 - Grouping rows by name, and that each sample gets the row that it would on its own.
-- Printing the results, which reason is given, the warnings, and the exit codes.
-- The logarithms' accuracy, and so the precise value of an interpolated share: against plain
-  versions in floats, against reference digits, and on exact ties.
+- Printing the results: that each column, including the two of a split sand, shows the share that
+  was proved. Also the warnings and the exit codes.
+- Which reason a refusal gives, and that it's the same with the sand split, or with the rows beyond
+  100% or 0% written out.
+- The logarithms' accuracy, and so the precise value of an interpolated share, and that a sample
+  which interpolates exactly onto a boundary is found to be on it.
 - That no valid sample stops the program, even with the closest or furthest sizes and cutoffs.
 - Which of two equally close roundings wins.
 - Where the amount at SIZE lies between its two measurements, and that the shares of sand are
