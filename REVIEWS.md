@@ -65,3 +65,62 @@ The likeliest come first.
 7. **In a row that's printed as fractions, interpolated sands look exact.** With a table that has a
    class for exactly a third of each, the fractions `33,33,33` split at 0.1 give two sands with about
    100 digits above and below the line. I never saw this with usda.txt.
+
+## 2027-01-06, a second look, at 5682518
+No new bug. The misrounded tie above is still there, and standard sieves can cause it too.
+
+### What I tried
+The review above mostly varied the samples, so I mostly varied the scheme.
+- 5,029 generated tables, against an exact model. They had sloping and shared edges, classes that
+  are only a line or a point, and edges moved by as little as 1e-29. The same 1,854 were refused, and
+  each example soil or impossible line was a true one.
+- 156,000 samples under the other tables, with 8 sets of cutoffs that aren't the USDA's, many on an
+  edge or a corner. Their classes, roundings and split sands all matched a model with 200 digits.
+  The programs from `stet build` and `stet release` printed the same.
+- 8,846 ties between the two sands, found by a search of 46 common sizes under 6 sets of cutoffs.
+- Mistyped conditions, odd class names, huge exponents, and schemes with other line ends and spaces.
+  Repeated and malformed options, swapped files, and file names that aren't UTF-8.
+- Labels that run into a size, headings of two lines, blank headings, and names that look like formulas.
+- Input that comes a byte at a time, nonblocking pipes, and closed standard streams.
+
+### The same bug, with standard sieves
+Change the cutoffs in usda.txt to 0.004 for clay and 0.0625 for silt, and use `--split-sand 0.075`:
+
+    sample,diameter_mm,percent_finer
+    A,0.004,10
+    A,0.045,12
+    A,0.18,100
+
+The right answer is `A,55.5,11.6,22.9,10.0,sandy loam,`. The sands are 55.573… and 11.573…, and differ
+by exactly half of the 88% between the two sieves, since 0.0625 × 0.18 / 0.075² is 2 and 0.18 / 0.045
+is 4. So it's a tie, and the finer sand should go up.
+
+The program printed `A,55.6,11.5,22.9,10.0,sandy loam,`. Of the ties that I found, 39 went wrong, all
+with these sizes, and so none with the USDA's cutoffs.
+
+### For the owner to decide
+These go on from the list above. I don't count them as bugs, since each follows a written rule or is
+covered by none. Those that change a class come first.
+
+8. **A label's last point can shrink a size tenfold.** Under
+   `sample,Fr.<0.002 mm,Fr.0.02-0.002 mm,Fr.2-0.02 mm`, the sand is read as ending at .2 mm, as
+   NOTES.md says, and the fractions still join. `A,15,20,65` gives `A,39.1,45.9,15.0,loam,` with no
+   warning. With a space after each `Fr.`, it's `A,52.1,32.9,15.0,sandy loam,`. Should a heading that
+   can be read both ways stop the run?
+9. **A column of measurements with no size in its heading is dropped with no warning,** despite rule 7
+   in NOTES.md. Under `sample,<2um,,<2mm`, where `<50um` was left blank, the silt loam `A,15,70,100`
+   is a loam. Under `sample,<2um,2-50um,Sand`, most rows are refused for their total, but the silty
+   clay loam `A,39.7,59.4,0.9` passes as a silty clay.
+10. **Microns in place of millimeters aren't refused once a curve reaches 0% or 100%.** A loam with 0,
+    17, 60 and 100% at 0.01, 2, 50 and 2000, under `diameter_mm`, gives `A,69.6,30.4,0.0,sandy loam,`.
+    With cutoffs of 2, 50 and 2000 in the scheme, README.md's `north field` is 100% clay.
+11. **Two depths of one pit can merge, without `--wide`.** Give `P` 17, 60 and 100% at 0.002, 0.05 and
+    2 mm, and then, with another value in a `depth` column, 85 and 100% at 0.063 and 2 mm. There's one
+    row of results, and the exit code is 0. With `--wide`, each depth would get its own row.
+12. **A class that's only a line or a point may never be given.** Add `class special: 17 <= clay <= 17`
+    at the end of usda.txt. It's accepted with no warning, though by the tie rule no soil can get it.
+13. **A `'` can be put inside a name.** `plot 3,+N,-P` is printed as `plot 3,'+N,'-P`, so it no longer
+    matches the lab's sheet. NOTES.md only mentions a `'` before a cell.
+14. **A table with a line for each whole percent takes about a minute, on every run.** The USDA
+    triangle as 5,151 lines such as `class sandy clay loam: 22 <= clay < 23, 5 <= silt < 6` took from
+    37 to 68 s with example.csv, depending on the lines' order.
