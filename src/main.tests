@@ -273,6 +273,23 @@ test "an ignored column with a digit gets a warning, but only in a wide sheet" w
   })
 }
 
+test "percent finer that totals about 100% keeps its result, with a warning" with scenarios {
+  with_tool(() => {
+    input = "sample,Clay (<2um),Silt (<50um),Sand (<2mm)\nB,30,32,38\n"
+    stdout = output_header + "B,15.8,5.3,78.9,clay,\n"
+    doubt = "totals about 100%, so its cells may be fractions, not percent finer\n"
+    expect run_wide(input)
+      == CommandResult { stdout, stderr: "soil-texture: warning: line 2 {doubt}" }
+    expect run_wide(input + "C,40,30,29\n") == CommandResult {
+      exit_code: 1,
+      stdout: stdout + "C,,,,,40% finer than 0.002 mm contradicts 30% finer than 0.05 mm\n",
+      stderr: "soil-texture: warning: line 2 {doubt}"
+        + "soil-texture: warning: line 3 {doubt}"
+        + "soil-texture: refused 1 of 2 samples\n",
+    }
+  })
+}
+
 test "a heading that only resembles a size stops the run, and is quoted" with scenarios {
   with_tool(() => {
     expect run_wide("sample,<2um,passing 0.075mm,<2mm\nA,20,60,100\n") == stopped(
