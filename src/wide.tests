@@ -51,6 +51,48 @@ test "each ignored column with a digit in its heading is warned of once, before 
     == ["the column 'D50 (mm)' isn't read as a size, and is ignored"]
 }
 
+fn doubt(line: Int) -> Text {
+  "line {line} totals about 100%, so its cells may be fractions, not percent finer"
+}
+
+test "a doubt is about the filled cells, if all are sound, and follows the other warnings" {
+  hair = "0".repeat(29) + "1"
+  rows = [
+    "a,30,,69%",
+    "A,,99.5,",
+    "unreadable,30,70,x",
+    "out of range,30,71,-1",
+    "whole,0,1,1e2",
+    "over,1,50,50.{hair}",
+    "under,0,49,49.{"9".repeat(30)}",
+    "\n\"two\nlines\",51,50,0",
+    "empty,,,",
+  ]
+
+  expect read("sample,<2um,<50um,0-2mm\n" + rows.join("\n")).warnings
+    == ["samples a and A differ only in case", doubt(2), doubt(3), doubt(10)]
+}
+
+// In tenths of a percent. A total is within or just outside what's accepted of fractions.
+type NearHundred = Int where 985 <= it <= 1015
+type Tenths = Int where 0 <= it <= 1000
+type Cuts = List<Tenths> where 1 <= it.size <= 5
+
+test "a row is doubted as percent finer just when it would pass as fractions, and has no 100" (
+  total: NearHundred,
+  cuts: Cuts,
+) {
+  ends = [0] + cuts.map(cut => min(cut, total)).sorted() + [total]
+  cells = List.filled_by(ends.size - 1, at => ends[at + 1] - ends[at])
+  row = "A," + cells.map(cell => "{cell}e-1").join(",")
+  ranges = List.filled_by(cells.size, at => "{at}-{at + 1}mm").join(",")
+  upper_sizes = List.filled_by(cells.size, at => "<{at + 1}mm").join(",")
+  as_fractions = read("sample,{ranges}\n{row}")
+  is_doubtful = as_fractions.samples[0].first_bad_row is none and not cells.has(1000)
+  expect as_fractions.warnings.is_empty()
+  expect read("sample,{upper_sizes}\n{row}").warnings == if is_doubtful { [doubt(2)] } else { [] }
+}
+
 test "a heading such as pH (<2 mm) is read as a size, with no warning" {
   expect read("sample,pH (<2 mm)\nA,7") == read("sample,<2mm\nA,7")
 }
