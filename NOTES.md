@@ -21,12 +21,14 @@ None.
 10. Adding up and scaling fractions is exact, so it never moves a sample off a boundary.
 11. Splitting the sand never changes a sample's silt, clay or class, or whether it's refused.
 12. Neither sand share is ever negative.
+13. A warning never changes the output or the exit code.
 
 ## Other rules
 - Samples are printed in the order of their first rows. Names are trimmed, and their case matters.
-- Warnings come before the results: first those about ignored columns, from left to right, and then
-  those about names, in the order of the later name's first row. A run that's stopped by an option
-  or a file that can't be used gives none.
+- Warnings come before the results: first those about ignored columns, from left to right, then
+  those about names, in the order of the later name's first row, and then those about rows that may
+  be fractions, in the rows' order. A run that's stopped by an option or a file that can't be used
+  gives none.
 - For the warning about an ignored column, a digit is one of 0 to 9, so `CaCO3` gets one and `CaCO₃`
   doesn't. A heading that's repeated gets one for each of its columns.
 - A diameter may be repeated within a sample only with the same percentage.

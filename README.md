@@ -86,6 +86,14 @@ If every size heading is a `<`, each cell is the **percent finer**. An empty one
     north field,,17,,60,100
     on the line,20,,34,60,100
 
+Fractions that are headed by their upper sizes, as in `Clay (<2um),Silt (<50um),Sand (<2mm)`, can't
+be told from a stony soil's percent finer, and are read as that. **Head them with ranges.** A row
+gets a warning if its filled cells are all sound, total from 99 to 101, and none is exactly 100,
+even if it's then refused. So a stony soil may get one, and fractions get none if one is 100 or they
+have another total, as they may with gravel on top. It doesn't change the output or the exit code.
+
+    soil-texture: warning: line 2 totals about 100%, so its cells may be fractions, not percent finer
+
 Otherwise each cell is a **fraction**: the percentage within its heading's sizes.
 
     sample,depth,Clay (<2 µm),Silt (2-63 µm),Sand (63-2000 µm),Gravel (>2 mm)

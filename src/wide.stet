@@ -10,7 +10,7 @@ data SizeColumn { position: Size, heading: Text, range: SizeRange }
 type Kind = percent_finer | fractions
 
 pub fn read(text: Str) -> Sheet {
-  var reader = RowReader(text), found = List<Sample>()
+  var reader = RowReader(text), found = List<Sample>(), doubts = List<Text>()
   name_column = reader.column("sample")
   (columns, warnings) = size_columns(reader.headings)
   kind = kind_of(columns)
@@ -23,11 +23,18 @@ pub fn read(text: Str) -> Sheet {
       Sample { name, first_bad_row: bad_row }
     }
 
+    // A row with a bad cell has no measurements, so it isn't doubted.
+    if kind is :percent_finer and fractions.may_be_fractions(sample.measurements) {
+      doubts.push(
+        "line {reader.line()} totals about 100%, so its cells may be fractions, not percent finer"
+      )
+    }
+
     found.push(sample)
   }
 
   names = Set.of(found.map(sample => sample.name))
-  Sheet { samples: found, warnings: warnings + samples.case_warnings(names.keys()) }
+  Sheet { samples: found, warnings: warnings + samples.case_warnings(names.keys()) + doubts }
 }
 
 // From left to right, with a warning for each other column that may be a size, such as `No. 200`.
