@@ -273,6 +273,21 @@ test "an ignored column with a digit gets a warning, but only in a wide sheet" w
   })
 }
 
+test "a column of measurements with no size in its heading is named as ignored" with scenarios {
+  with_tool(() => {
+    expect run_wide("sample,<2um,,<2mm\nA,15,70,100\n") == CommandResult {
+      stdout: output_header + "A,45.4,39.6,15.0,loam,\n",
+      stderr: "soil-texture: warning: ignored columns: column 3\n",
+    }
+
+    input = "sample,depth,<2um,,<50um,passing ¼ mm,<2mm\nA,0-20,15,40,70,95,100\n"
+    expect run_wide(input) == CommandResult {
+      stdout: output_header + "A,30.0,55.0,15.0,silt loam,\n",
+      stderr: "soil-texture: warning: ignored columns: 'depth', column 4, 'passing ¼ mm'\n",
+    }
+  })
+}
+
 test "percent finer that totals about 100% keeps its result, with a warning" with scenarios {
   with_tool(() => {
     input = "sample,Clay (<2um),Silt (<50um),Sand (<2mm)\nB,30,32,38\n"
