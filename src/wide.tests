@@ -1,4 +1,5 @@
 import random
+import unicode
 import ./helpers { measurement }
 
 fn file_problem(text: Str) -> Text {
@@ -49,6 +50,40 @@ test "each ignored column with a digit in its heading is warned of once, before 
 
   expect read("sample,<2um,2-2000um,D50 (mm)").warnings
     == ["the column 'D50 (mm)' isn't read as a size, and is ignored"]
+}
+
+type Heading = size | blank | other(Text)
+type SomeHeadings = List<Heading> where it.size <= 6
+
+fn Heading.written(self) -> Text {
+  match self {
+    :size => "<50um"
+    :blank => ""
+    :other(text) => unicode.words(text).join(" ")
+  }
+}
+
+// A column is read if a change to its cell changes the sample.
+test "every column is either read or named as ignored, whatever its heading" (
+  drawn: SomeHeadings,
+  seed: u64,
+) {
+  var all = drawn.map(heading => heading.written()) + ["sample", "<2um"], rng = random.new(seed)
+  rng.shuffle(edit all)
+  first_row = all.map(heading => "\"{heading.replace(`"`, `""`)}\"").join(",") + "\n"
+  if file_problem(first_row) != "none" { return }
+
+  sheet = read(first_row + all.map(_ => "1").join(","))
+  var unread = List<Text>()
+  for at, heading in all {
+    changed = List.filled_by(all.size, column => if column == at { "2" } else { "1" })
+    if read(first_row + changed.join(",")).samples == sheet.samples {
+      unread.push(if heading.is_empty() { "column {at + 1}" } else { "'{heading}'" })
+    }
+  }
+
+  expect sheet.warnings
+    == if unread.is_empty() { [] } else { ["ignored columns: {unread.join(", ")}"] }
 }
 
 fn doubt(line: Int) -> Text {
