@@ -22,15 +22,15 @@ None.
 11. Splitting the sand never changes a sample's silt, clay or class, or whether it's refused.
 12. Neither sand share is ever negative.
 13. A warning never changes the output or the exit code.
+14. Every column of a wide sheet is either read or named to me as ignored.
 
 ## Other rules
 - Samples are printed in the order of their first rows. Names are trimmed, and their case matters.
-- Warnings come before the results: first those about ignored columns, from left to right, then
-  those about names, in the order of the later name's first row, and then those about rows that may
-  be fractions, in the rows' order. A run that's stopped by an option or a file that can't be used
-  gives none.
-- For the warning about an ignored column, a digit is one of 0 to 9, so `CaCO3` gets one and `CaCO₃`
-  doesn't. A heading that's repeated gets one for each of its columns.
+- Warnings come before the results: first the list of ignored columns, then those about names, in
+  the order of the later name's first row, and then those about rows that may be fractions, in the
+  rows' order. A run that's stopped by an option or a file that can't be used gives none.
+- An ignored column is listed even if all its cells are empty. A repeated heading is listed once for
+  each of its columns, and a heading of only spaces is blank.
 - A diameter may be repeated within a sample only with the same percentage.
 - One bad row refuses its whole sample, and only the first reason is given.
 - A row with no sample name or the wrong number of cells stops the run before any output, since it

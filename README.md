@@ -71,11 +71,11 @@ A size heading is `<SIZE UNIT`, `SIZE-SIZE UNIT` or `>SIZE UNIT`, perhaps in rou
 perhaps after a label that has no digit, `<` or `>`. The unit is `mm`, `um` or `µm`, in either case.
 A range's sizes may come in either order, with a hyphen or an en dash, and `0-2um` means `<2um`. Any
 other heading that holds `<`, `>` or a number with one of those units, or that begins with a digit
-or a point, stops the run, as `passing 0.075mm` does. **The remaining columns are ignored.** Each
-one whose heading holds a digit, such as `passing 75 microns` or `No. 200`, gets a warning on
-standard error, which doesn't change the output or the exit code.
+or a point, stops the run, as `passing 0.075mm` does. **The remaining columns are ignored,** even
+`Sand` or `No. 200`. One warning on standard error lists them all, from left to right, and gives a
+blank heading by its place, counting from 1. It doesn't change the output or the exit code.
 
-    soil-texture: warning: the column 'No. 200' isn't read as a size, and is ignored
+    soil-texture: warning: ignored columns: 'depth', column 3, 'No. 200'
 
 A heading such as `pH (<2 mm)` has the form of a size, so it's read as one. **Rename such a column,**
 for example to `pH`.

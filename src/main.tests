@@ -22,9 +22,7 @@ fn stopped(message: Str) -> CommandResult {
   CommandResult { exit_code: 2, stderr: "soil-texture: {message}\n" }
 }
 
-fn ignored(heading: Str) -> Text {
-  "soil-texture: warning: the column '{heading}' isn't read as a size, and is ignored\n"
-}
+fn ignored(columns: Str) -> Text { "soil-texture: warning: ignored columns: {columns}\n" }
 
 test "samples come from a file or from standard input" with scenarios {
   with_tool(() => {
@@ -254,18 +252,18 @@ test "a wide sheet of percent finer gives a row for each of its rows" with scena
         + "C,,,,,35% finer than 0.002 mm contradicts 30% finer than 0.05 mm\n"
         + "D,,,,,no measurement at or below the 0.002 mm cutoff\n"
         + "E,,,,,no measurement at or below the 0.002 mm cutoff\n",
-      stderr: ignored("CaCO3") + "soil-texture: refused 3 of 5 samples\n",
+      stderr: ignored("'CaCO3'") + "soil-texture: refused 3 of 5 samples\n",
     }
   })
 }
 
-test "an ignored column with a digit gets a warning, but only in a wide sheet" with scenarios {
+test "an ignored column gets a warning, but only in a wide sheet" with scenarios {
   with_tool(() => {
     input = "sample,depth,<2um,<50um,No. 200,<2mm\nnorth field,0-20,17,60,66,100\n"
     stdout = output_header + "north field,40.0,43.0,17.0,loam,\n"
-    expect run_wide(input) == CommandResult { stdout, stderr: ignored("No. 200") }
+    expect run_wide(input) == CommandResult { stdout, stderr: ignored("'depth', 'No. 200'") }
     expect run_wide(input.replace("No. 200", "\"No.\n\u{1b}200\""))
-      == CommandResult { stdout, stderr: ignored("No.\\x0a\\x1b200") }
+      == CommandResult { stdout, stderr: ignored("'depth', 'No.\\x0a\\x1b200'") }
     expect run_wide(input + ",,1,2,3,4")
       == stopped("standard input: line 3: the sample has no name")
     expect run_command("-s usda.txt", input: "sample,diameter_mm,percent_finer,No. 200\n")
@@ -277,13 +275,13 @@ test "a column of measurements with no size in its heading is named as ignored" 
   with_tool(() => {
     expect run_wide("sample,<2um,,<2mm\nA,15,70,100\n") == CommandResult {
       stdout: output_header + "A,45.4,39.6,15.0,loam,\n",
-      stderr: "soil-texture: warning: ignored columns: column 3\n",
+      stderr: ignored("column 3"),
     }
 
     input = "sample,depth,<2um,,<50um,passing ¼ mm,<2mm\nA,0-20,15,40,70,95,100\n"
     expect run_wide(input) == CommandResult {
       stdout: output_header + "A,30.0,55.0,15.0,silt loam,\n",
-      stderr: "soil-texture: warning: ignored columns: 'depth', column 4, 'passing ¼ mm'\n",
+      stderr: ignored("'depth', column 4, 'passing ¼ mm'"),
     }
   })
 }
@@ -332,7 +330,7 @@ test "a wide sheet of fractions is added up, with or without its gravel" with sc
         + "pit 1,,,,,line 4: no value for Silt (2-63 µm)\n"
         + "pit 2,43.0,42.0,15.0,loam,\n"
         + "pit 3,,,,,all gravel: nothing is finer than 2 mm\n",
-      stderr: "soil-texture: refused 3 of 5 samples\n",
+      stderr: ignored("'depth'") + "soil-texture: refused 3 of 5 samples\n",
     }
   })
 }

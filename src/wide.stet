@@ -12,7 +12,7 @@ type Kind = percent_finer | fractions
 pub fn read(text: Str) -> Sheet {
   var reader = RowReader(text), found = List<Sample>(), doubts = List<Text>()
   name_column = reader.column("sample")
-  (columns, warnings) = size_columns(reader.headings)
+  (columns, ignored) = size_columns(reader.headings, name_column)
   kind = kind_of(columns)
   while reader.next() {
     name = reader.sample_name(name_column)
@@ -33,13 +33,15 @@ pub fn read(text: Str) -> Sheet {
     found.push(sample)
   }
 
+  var warnings = List<Text>()
+  if not ignored.is_empty() { warnings.push("ignored columns: {ignored.join(", ")}") }
   names = Set.of(found.map(sample => sample.name))
   Sheet { samples: found, warnings: warnings + samples.case_warnings(names.keys()) + doubts }
 }
 
-// From left to right, with a warning for each other column that may be a size, such as `No. 200`.
-fn size_columns(all_headings: [Text]) -> (List<SizeColumn>, List<Text>) {
-  var columns = List<SizeColumn>(), warnings = List<Text>()
+// From left to right, along with what to call each column that's ignored.
+fn size_columns(all_headings: [Text], name_column: Size) -> (List<SizeColumn>, List<Text>) {
+  var columns = List<SizeColumn>(), ignored = List<Text>()
   for position, heading in all_headings {
     sizes = headings.read(heading) catch e {
       fail BadFile { message: "the heading '{heading}' {e.message}" }
@@ -47,8 +49,8 @@ fn size_columns(all_headings: [Text]) -> (List<SizeColumn>, List<Text>) {
 
     if sizes is some(range) {
       columns.push(SizeColumn { position, heading, range })
-    } else if heading.bytes.any(byte => byte.is_digit()) {
-      warnings.push("the column '{heading}' isn't read as a size, and is ignored")
+    } else if position != name_column {
+      ignored.push(if heading.is_empty() { "column {position + 1}" } else { "'{heading}'" })
     }
   }
 
@@ -56,7 +58,7 @@ fn size_columns(all_headings: [Text]) -> (List<SizeColumn>, List<Text>) {
     fail BadFile { message: "the first row has no size heading, such as <2 um or 2-63 um" }
   }
 
-  (columns, warnings)
+  (columns, ignored)
 }
 
 // Fractions have to join end to end, or their running totals wouldn't be percent finer.

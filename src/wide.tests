@@ -39,17 +39,16 @@ test "each later spelling of a name is warned of once, and a repeat isn't" {
     == ["samples pit and Pit differ only in case", "samples pit and PIT differ only in case"]
 }
 
-test "each ignored column with a digit in its heading is warned of once, before the names" {
-  text = "No. 200,sample,depth,<2um, passing 75 microns ,CaCO₃,No. 200\na,A,1,2,3,4,5\n,a,,2,,,\n"
+test "one warning lists the ignored columns from left to right, before those about names" {
+  text = "No. 200,sample,depth,<2um, passing 75 microns ,CaCO₃,No. 200,\u{a0}\n"
+    + "a,A,1,2,3,4,5,\n,a,,2,,,,\n"
   expect read(text).warnings == [
-    "the column 'No. 200' isn't read as a size, and is ignored",
-    "the column 'passing 75 microns' isn't read as a size, and is ignored",
-    "the column 'No. 200' isn't read as a size, and is ignored",
+    "ignored columns: 'No. 200', 'depth', 'passing 75 microns', 'CaCO₃', 'No. 200', column 8",
     "samples A and a differ only in case",
   ]
 
-  expect read("sample,<2um,2-2000um,D50 (mm)").warnings
-    == ["the column 'D50 (mm)' isn't read as a size, and is ignored"]
+  expect read("sample,<2um,2-50um,Sand,D50 (mm)").warnings
+    == ["ignored columns: 'Sand', 'D50 (mm)'"]
 }
 
 type Heading = size | blank | other(Text)
