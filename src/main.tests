@@ -303,6 +303,38 @@ test "percent finer that totals about 100% keeps its result, with a warning" wit
   })
 }
 
+test "a second row of headings stops the run, even if it matches the first" with scenarios {
+  with_tool(() => {
+    problem = "this looks like a second row of headings"
+    input = "sample,<2um,2-50um,50-2000um\nA,10,20,70\nsample,50-2000um,2-50um,<2um\nB,70,20,10\n"
+    expect run_wide(input) == stopped("standard input: line 3: {problem}")
+    expect run_rows(loam + "Sample,Diameter_mm,Percent_finer\n" + loam.replace("A", "B"))
+      == stopped("standard input: line 5: {problem}")
+  })
+}
+
+test "a name, an ignored cell or a trace amount isn't taken for a heading" with scenarios {
+  with_tool(() => {
+    input = """
+      sample,sieved to,<2um,<50um,<2mm
+      Sample,<2mm,17,60,100
+      trace,<2mm,<0.1,10,100
+      C,<2mm,40,30,29
+      """
+    expect run_wide(input) == CommandResult {
+      exit_code: 1,
+      stdout: output_header
+        + "Sample,40.0,43.0,17.0,loam,\n"
+        + "trace,,,,,line 3: <2um '<0.1' isn't a number\n"
+        + "C,,,,,40% finer than 0.002 mm contradicts 30% finer than 0.05 mm\n",
+      stderr: ignored("'sieved to'")
+        + "soil-texture: warning: line 4 totals about 100%, "
+        + "so its cells may be fractions, not percent finer\n"
+        + "soil-texture: refused 2 of 3 samples\n",
+    }
+  })
+}
+
 test "a heading that only resembles a size stops the run, and is quoted" with scenarios {
   with_tool(() => {
     expect run_wide("sample,<2um,passing 0.075mm,<2mm\nA,20,60,100\n") == stopped(
