@@ -239,3 +239,18 @@ test "no row is lost unannounced, whichever columns have ditto marks" (
 
   expect_no_silent_loss(sheet)
 }
+
+// A spreadsheet's export may begin with a byte-order mark, which joining files leaves in.
+test "a second sheet spoils the file if it has a number's heading in a column of numbers" (
+  widths: [Width; 2],
+  seeds: [u64; 2],
+) {
+  (first, second) = (typed_sheet(widths[0], seeds[0]), typed_sheet(widths[1], seeds[1]))
+  shared_columns = List.filled_by(min(widths[0], widths[1]), at => [first[0][at], second[0][at]])
+  is_seen = shared_columns.any(pair => pair.all(heading => heading is not "sample" | "note"))
+  below = second.map(row => row.join(" ,")).join("\n")
+  text = first.map(row => row.join(",") + "\n").join("")
+    + each("", "\u{feff}")
+    + each(below, below.upper_ascii())
+  expect (file_problem(text) == "line 5: this looks like a second row of headings") == is_seen
+}

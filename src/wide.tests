@@ -146,6 +146,36 @@ test "a row that can't be pinned on a sample spoils the file" {
   expect file_problem("sample,<2um,sieve\nA,1,3/8\"") == "line 2: an unquoted cell contains a quote"
 }
 
+table Cell | written: Str       | is_size: Bool {
+  below    | "<2um"             | true
+  range    | " Silt (63–2 µM) " | true
+  above    | ">2 MM"            | true
+  empty    | ""                 | false
+  number   | "17"               | false
+  trace    | "<0.1"             | false
+  depth    | "0-20"             | false
+  sieve    | "2mm"              | false
+  name     | "sample"           | false
+  long     | "percent_finer"    | false
+}
+
+type Cells = List<Cell> where 1 <= it.size <= 5
+
+test "a row of any length is taken for headings just when a size column holds a size" (
+  cells: Cells,
+  seed: u64,
+) {
+  var first_row = ["sample", "note", "<2um", each("<50um", "2-50um")], rng = random.new(seed)
+  rng.shuffle(edit first_row)
+  var is_seen = false
+  for at, cell in cells.first_items(first_row.size) {
+    if cell.is_size and first_row[at].ends_with("um") { is_seen = true }
+  }
+
+  text = first_row.join(",") + "\n1,1,1,1\n" + cells.map(cell => cell.written).join(",")
+  expect (file_problem(text) == "line 3: this looks like a second row of headings") == is_seen
+}
+
 test "a heading may have two lines" {
   expect read("sample,\"Clay\n(<2 µm)\",\"Fines\r\n(<2 mm)\"\nA,17,100")
     == read("sample,<2um,<2mm\nA,17,100")
