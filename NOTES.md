@@ -35,6 +35,8 @@ None.
 - One bad row refuses its whole sample, and only the first reason is given.
 - A row with no sample name or the wrong number of cells stops the run before any output, since it
   can't be pinned on one sample. A row of only spaces and commas is skipped, wherever it is.
+- A second row of headings is reported as that even if it also has no name or the wrong number of
+  cells, or begins with a byte-order mark.
 - The checks for a hidden row cover the headings too, and a lone CR counts as a line's end.
 - Headings may be in any case and order. Only the three that are used mustn't be repeated, or with
   `--wide` only `sample`. Two columns of percent finer for one size are a repeated diameter.

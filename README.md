@@ -48,6 +48,11 @@ the exit code. Any other mistyped name makes a separate sample, with no warning.
 
     soil-texture: warning: samples B and b differ only in case
 
+Keep each sheet in its own file. A later row that has `diameter_mm` or `percent_finer`, in any case,
+under either of those headings looks like a second row of headings. It stops the run before any
+output, with its line, even if it matches the first row. Headings that are worded differently, or
+that all fall in other columns, aren't noticed, and the rows below are read under the first ones.
+
 A cell that holds a quote has to be in quotes itself, with that quote doubled, so write a `3/8"`
 sieve as `"3/8"""`. A bare one stops the run, even in a column that's ignored.
 
@@ -79,6 +84,10 @@ blank heading by its place, counting from 1. It doesn't change the output or the
 
 A heading such as `pH (<2 mm)` has the form of a size, so it's read as one. **Rename such a column,**
 for example to `pH`.
+
+A later row that has a size heading in any of the size columns looks like a second row of headings,
+and stops the run. A cell such as `<0.1` or `Clay` only refuses its sample, so a second sheet that's
+headed like that, or has no headings, is still read under the first one's.
 
 If every size heading is a `<`, each cell is the **percent finer**. An empty one wasn't measured.
 

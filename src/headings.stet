@@ -46,6 +46,13 @@ pub fn read(heading: Str) -> SizeRange? {
   read_after_label(text, label_end)
 }
 
+pub fn is_size(cell: Str) -> Bool {
+  // Every unit has an m, so this saves reading each number as a heading.
+  if not cell.has('m') and not cell.has('M') { return false }
+  range = read(cell) catch _ { return false }
+  range is not none
+}
+
 fn has_number_with_unit(text: Str) -> Bool {
   var scanner = scan.new(text)
   loop {

@@ -2,6 +2,9 @@
 import csv
 import unicode
 
+// A file may begin with this, so joining two can leave it in a cell.
+const byte_order_mark = "\u{feff}"
+
 // A mistake that can't be pinned on one sample.
 pub data BadFile { message: Text }
 
@@ -27,10 +30,17 @@ pub fn RowReader.column(self, lower_case: Str) -> Size {
     else fail BadFile { message: "the first row has no column called {lower_case}" }
 }
 
-// Moves to the next row, or returns false if there's none.
-pub fn RowReader.next(edit self) -> Bool {
+// Moves to the next row, or returns false if there's none. A heading in a column of numbers may
+// begin another sheet, whose columns needn't be in the same order, or as many.
+pub fn RowReader.next(edit self, number_columns: [Size], is_heading: fn(Str) -> Bool) -> Bool {
   if not next_filled_row(edit @reader) { return false }
   check_for_hidden_row(@reader, @headings.size)
+  for column in number_columns {
+    if column < @reader.row.size and is_heading(@cell(column).trim_prefix(byte_order_mark)) {
+      fail bad_line(@line(), "this looks like a second row of headings")
+    }
+  }
+
   if @reader.row.size != @headings.size {
     fail bad_line(@line(), csv.ErrorKind.wrong_cell_count.message().text())
   }

@@ -33,7 +33,8 @@ data Layout { positions: List<Size> }
 pub fn read(text: Str) -> Sheet {
   var reader = RowReader(text), samples = Map<Text, Sample>()
   layout = Layout { positions: Column.all.map(column => reader.column(column.heading)) }
-  while reader.next() {
+  number_columns = [layout.position(:diameter), layout.position(:finer)]
+  while reader.next(number_columns, is_number_heading) {
     name = reader.sample_name(layout.position(:sample))
     edit sample = samples.get_or_insert(name, Sample { name })
     measurement = read_measurement(reader, layout) catch bad_row {
@@ -45,6 +46,10 @@ pub fn read(text: Str) -> Sheet {
   }
 
   Sheet { samples: samples.values(), warnings: case_warnings(samples.keys()) }
+}
+
+fn is_number_heading(cell: Str) -> Bool {
+  [Column.diameter, Column.finer].any(column => cell.equals_no_case_ascii(column.heading))
 }
 
 // Such names stay apart, since Ab and AB are different soil horizons, but one may be a slip.

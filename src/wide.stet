@@ -14,7 +14,8 @@ pub fn read(text: Str) -> Sheet {
   name_column = reader.column("sample")
   (columns, ignored) = size_columns(reader.headings, name_column)
   kind = kind_of(columns)
-  while reader.next() {
+  positions = columns.map(column => column.position)
+  while reader.next(positions, headings.is_size) {
     name = reader.sample_name(name_column)
     sample = match kind {
       :percent_finer => read_percent_finer(name, reader, columns)
