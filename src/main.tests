@@ -344,6 +344,24 @@ test "a heading that only resembles a size stops the run, and is quoted" with sc
   })
 }
 
+test "a point that could end a label or begin a size stops the run, until it's clear"
+    with scenarios {
+  with_tool(() => {
+    input = "sample,Fr.<0.002 mm,Fr.0.02-0.002 mm,Fr.2-0.02 mm\nA,15,20,65\n"
+    expect run_wide(input) == stopped(
+      "standard input: the heading 'Fr.2-0.02 mm' could be two ranges: "
+        + "put a space after a label's point, or a 0 before a size's"
+    )
+    expect run_wide(input.replace("Fr.2", "Fr. 2"))
+      == CommandResult { stdout: output_header + "A,52.1,32.9,15.0,sandy loam,\n" }
+    expect run_wide(input.replace("Fr.2", "Fr0.2"))
+      == CommandResult { stdout: output_header + "A,39.1,45.9,15.0,loam,\n" }
+    clear = "sample,Fr.<0.002 mm,Fr.0.02-0.002 mm,coarse silt .02-.05 mm,(.05-.2 mm),Fr. 2-0.2 mm\n"
+    expect run_wide(clear + "A,15,20,10,25,30\n")
+      == CommandResult { stdout: output_header + "A,55.0,30.0,15.0,sandy loam,\n" }
+  })
+}
+
 test "a wide sheet of fractions is added up, with or without its gravel" with scenarios {
   with_tool(() => {
     input = """
