@@ -82,6 +82,28 @@ test "a range is the same whatever its unit, order, dash, spaces, label and brac
   expect read(heading) == between("{from}e-3", "{to}e-3")
 }
 
+fn reading(heading: Str) -> SizeRange? {
+  read(heading) catch _ { none }
+}
+
+// Each way to take the point is found from a heading that has no label, and so leaves no doubt.
+test "after any label, a range with a point before it is read only if it has one meaning" (
+  start: Text,
+) {
+  label = start.split_in(label_ends).list().join("") + each("", "r", "-", " ", "\u{a0}", "(", "[")
+  last = label.char_list().last() else ' '
+  is_size_point = last.is_space() or last is '(' | '[' | '{'
+  for first in ["0", "2", "05", "2.", "0.02", "2e-3"] {
+    for second in ["0", "2", ".2", "0.05"] {
+      range = "{first}-{second} mm"
+      var meanings = List<SizeRange>()
+      if reading("0.{range}") is some(meaning) { meanings.push(meaning) }
+      if not is_size_point and reading(range) is some(meaning) { meanings.push_unique(meaning) }
+      expect reading("{label}.{range}") == if meanings.size == 1 { meanings[0] } else { none }
+    }
+  }
+}
+
 fn is_ignored(heading: Str) -> Bool {
   range = read(heading) catch _ { return false }
   range is none
