@@ -36,14 +36,15 @@ None.
 - A row with no sample name or the wrong number of cells stops the run before any output, since it
   can't be pinned on one sample. A row of only spaces and commas is skipped, wherever it is.
 - A second row of headings is reported as that even if it also has no name or the wrong number of
-  cells, or begins with a byte-order mark.
+  cells, or begins with a byte-order mark. A heading that could be two ranges counts as one there.
 - The checks for a hidden row cover the headings too, and a lone CR counts as a line's end.
 - Headings may be in any case and order. Only the three that are used mustn't be repeated, or with
   `--wide` only `sample`. Two columns of percent finer for one size are a repeated diameter.
 - A range from 0, in either order, counts as a `<` in deciding which kind a wide sheet is.
 - A size in microns with more than 27 decimal places stops the run, since it can't be written in
   millimeters and mustn't be rounded.
-- A point just before a range's first digit belongs to the size if it can, and else to the label.
+- A point that belongs to a size is never given to the label instead, so `sand .2-.2 mm` and
+  `Fr .0.02-2 mm` stop the run. The opening brackets that can come before one are `(`, `[` and `{`.
 - A heading holds a number with a unit even if a hyphen, an underscore or an opening bracket comes
   between them, as in `passing 2 (mm)`, unless the number ends a word, as in `D50 (mm)`. A unit is a
   whole word, so `10 mmol` has none.

@@ -82,6 +82,11 @@ blank heading by its place, counting from 1. It doesn't change the output or the
 
     soil-texture: warning: ignored columns: 'depth', column 3, 'No. 200'
 
+A point just before a range's first digit belongs to the size if it begins the heading, or follows a
+space or an opening bracket, as in `silt .002-.05 mm`. So `Fr .2-0.02 mm` ends at 0.2 mm, whatever
+was meant. After anything else, a heading that could be two ranges, such as `Fr.2-0.02 mm`, stops
+the run: write `Fr. 2-0.02 mm` or `Fr 0.2-0.02 mm`. `Fr.0.02-0.002 mm` can only be one, and is read.
+
 A heading such as `pH (<2 mm)` has the form of a size, so it's read as one. **Rename such a column,**
 for example to `pH`.
 

@@ -10,6 +10,7 @@ pub data SizeRange { from: Number, to: Number? }
 pub table BadHeading | message: Str {
   malformed          | "isn't a size above 0 in a form such as <2 um, 2-63 um or >2 mm"
   too_precise        | "has a size that would have more than 30 decimal places in mm"
+  ambiguous          | "could be two ranges: put a space after a label's point, or a 0 before a size's"
 }
 
 table Unit | per_millimeter: Int {
@@ -36,20 +37,18 @@ pub fn read(heading: Str) -> SizeRange? {
   }
 
   label_end = text.find_in(label_ends) else fail BadHeading.malformed
-
-  // A point begins the size in `silt .002-.05 mm`, but ends the label in `fr.0.002-0.05 mm`.
-  if text[..label_end].ends_with(".") {
-    from_point = read_after_label(text, label_end - 1) catch :malformed { none }
-    if from_point is some(range) { return range }
+  if text[..label_end].ends_with(".") and text[label_end].is_digit() {
+    return read_after_point(text, label_end - 1)
   }
 
   read_after_label(text, label_end)
 }
 
+// Whether a cell holds a size heading, even one that could be two ranges.
 pub fn is_size(cell: Str) -> Bool {
   // Every unit has an m, so this saves reading each number as a heading.
   if not cell.has('m') and not cell.has('M') { return false }
-  range = read(cell) catch _ { return false }
+  range = read(cell) catch e { return e is :ambiguous }
   range is not none
 }
 
@@ -65,6 +64,20 @@ fn has_number_with_unit(text: Str) -> Bool {
     scanner.skip_while(if is_in_word { " " } else { spaces_and_joiners })
     if Unit.from_name(scanner.eat_while(letters)) is not none { return true }
   }
+}
+
+// The point begins the size in `silt .002-.05 mm`, ends the label in `fr.0.002-0.05 mm`, and could
+// do either in `fr.2-0.02 mm`.
+fn read_after_point(text: Str, point: Size) -> SizeRange {
+  if point == 0 or text[point - 1] is ' ' | '(' | '[' | '{' { return read_after_label(text, point) }
+
+  with_point = read_after_label(text, point) catch :malformed {
+    return read_after_label(text, point + 1)
+  }
+
+  without_point = read_after_label(text, point + 1) catch :malformed { return with_point }
+  if with_point != without_point { fail BadHeading.ambiguous }
+  with_point
 }
 
 fn read_after_label(text: Str, label_end: Size) -> SizeRange {

@@ -17,10 +17,12 @@ test "a range from 0 is a size to be below" {
   expect read(each("0-2um", "clay (2-0 um)", "0.0–0.002mm")) == read("<2um")
 }
 
-test "a point before a range belongs to its size if it can, and else to the label" {
+test "a point before a range is read if it can only be the size's or the label's" {
   expect read(each(".002-.05mm", "Silt .002-.05 mm", "Fr.0.002-0.05 mm"))
     == between("0.002", "0.05")
-  expect read("Fr.<2um") == read("<2um")
+  expect read(each("Fr.<2um", "Fr .<2um", "Fr.0-2um")) == read("<2um")
+  expect read(each("Fr.2-0.02 mm", "silt.002-.05 mm", "silt-.002-.05 mm")) fails :ambiguous
+  expect read(each(".2-.2 mm", "Fr .0.02-2 mm")) fails :malformed
 }
 
 test "a heading that only resembles a size is refused" {

@@ -150,6 +150,7 @@ table Cell | written: Str       | is_size: Bool {
   below    | "<2um"             | true
   range    | " Silt (63–2 µM) " | true
   above    | ">2 MM"            | true
+  unclear  | "Fr.2-0.02 mm"     | true
   empty    | ""                 | false
   number   | "17"               | false
   trace    | "<0.1"             | false
