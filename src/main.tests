@@ -480,6 +480,17 @@ test "the sand can be split at a sieve that the lab didn't use" with scenarios {
   })
 }
 
+test "a tie within one pair of sieves rounds the finer sand up" with scenarios {
+  with_tool(() => {
+    expect run_split("0.06", "A,0.002,10\nA,0.0072,20\nA,0.72,100\n")
+      == CommandResult { stdout: split_header + "A,43.1,3.2,43.7,10.0,loam,\n" }
+    write_file("own.txt", usda_text().replace("0.002", "0.004").replace("0.05", "0.0625"))
+    input = input_header + "A,0.004,10\nA,0.045,12\nA,0.18,100\n"
+    expect run_command("-s own.txt --split-sand 0.075", input: input)
+      == CommandResult { stdout: split_header + "A,55.5,11.6,22.9,10.0,sandy loam,\n" }
+  })
+}
+
 test "with the sand split, a refused sample has four empty shares" with scenarios {
   with_tool(() => {
     rows = "mixed up,0.002,35\nmixed up,0.05,30\nmixed up,2,100\n"
