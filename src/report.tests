@@ -192,6 +192,47 @@ test "sand that's split evenly between two irrational amounts is a tie" {
   }
 }
 
+type Ratio = Int where 2 <= it <= 6
+type Nudge = Int where 8 <= it <= 1000
+type Step = Int where 0 <= it < 8
+data Steps { silt: Step, split: Step } where silt < split
+
+// The curve rises by 5% at each of 16 steps between two sieves. Nudging the split off its step
+// makes both sands irrational, and nudging the cutoffs twice in all cancels that in their
+// difference.
+test "sands that are a whole percentage apart within one pair of sieves tie, at any decimals" (
+  ratio: Ratio,
+  nudge: Nudge,
+  steps: Steps,
+) {
+  sand_nudges = each(0..=2)
+  even_step = 2 * steps.split - steps.silt
+
+  // With the sand cutoff nudged, the whole is irrational too, and only equal sands can tie.
+  sand_step = if sand_nudges == 0 { 16 } else { even_step }
+  cutoffs = Cutoffs {
+    clay: Number { units: 1 },
+    silt: size_at(ratio, steps.silt, nudge, 2 - sand_nudges),
+    sand: size_at(ratio, sand_step, nudge, sand_nudges),
+  }
+
+  (below, above) = (size_at(ratio, 0, nudge, 0), size_at(ratio, 16, nudge, 0))
+  points = helpers.curve("{cutoffs.clay}:10 {below}:20 {above}:100").points
+  (sample, scheme) = (Sample { name: "A", measurements: points }, Scheme { ..usda(), cutoffs })
+  for decimals in 0..=8 {
+    sands = row_of(sample, scheme, decimals, size_at(ratio, steps.split, nudge, 1)).sands
+    shown = (sands[0].cut('.').1 else "").size
+    true_gap = big.Integer.from_int(10).pow(shown).mul_int(5 * (sand_step - even_step))
+    shown_gap = units_of(sands[0], decimals).sub(units_of(sands[1], decimals))
+    expect true_gap.sub(shown_gap).to_int() is some(0 | 1)
+  }
+}
+
+// Each step multiplies a size by `ratio`, and each nudge by (nudge + 1) / nudge.
+fn size_at(ratio: Ratio, step: Int, nudge: Nudge, nudges: Int) -> Diameter {
+  Number { units: ratio.pow(step) * (nudge + 1).pow(nudges) * nudge.pow(2 - nudges) }
+}
+
 table Name | written: Str {
   upper    | "A"
   lower    | "a"
