@@ -201,7 +201,7 @@ fn finer_within_sand(size: Diameter, curve: Curve, cutoffs: Cutoffs, scale: Scal
   if from == to { return low }
 
   high = finer_than(to, curve.bracket(to), scale)
-  wider = Scale.of(sizes_used(curve, cutoffs) + sizes_around(size, bracket))
+  wider = scale.including(sizes_around(size, bracket))
   middle =
     blend(low, high, wider.distance(from.units, size.units), wider.distance(size.units, to.units))
   proof order_carries(finer_than(cutoffs.silt, curve.bracket(cutoffs.silt), scale), low, middle)

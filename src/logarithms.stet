@@ -20,24 +20,50 @@ data Factor { value: Positive, log: Integer }
 pub fn Scale.of(numbers: [Positive]) -> Scale {
   require not numbers.is_empty()
 
+  Scale.spanning(numbers, ratios: [])
+}
+
+// Each of `ratios` is a product of the scale's factors too.
+fn Scale.spanning(numbers: [Positive], ratios: [i128]) -> Scale {
   // Only ratios matter, and dividing out what the numbers share usually leaves them small.
   var unit = numbers[0]
   for number in numbers { unit = gcd(unit, number) }
-  factors = coprime_factors(numbers.map(number => number / unit))
+  factors = coprime_factors(numbers.map(number => number / unit) + ratios)
   Scale { unit, factors: factors.map(value => Factor { value, log: natural_log(value) }) }
 }
 
-// Returns ln(to / from) in units of 2^-320. Both have to be among the scale's numbers.
+// A scale that also has `numbers`, and in which this one's distances keep their exact proportions.
+// One that was made afresh could split a factor, and its parts' logarithms wouldn't quite add up.
+pub fn Scale.including(self, numbers: [Positive]) -> Scale {
+  var wider = Scale.spanning([@unit] + numbers, ratios: @factors.map(factor => factor.value))
+  var stretch = Integer.from_int(1)
+  for factor in @factors {
+    // One part takes up the error, and it's in none of the other factors. It may occur several
+    // times in this one, so the whole scale is stretched to share the error out exactly.
+    error = factor.log.mul(stretch).sub(wider.log(factor.value))
+    at = wider.factors.find_where(part => factor.value % part.value == 0)
+      else panic("a factor is a product of the new ones")
+    times = times_divisible(factor.value, wider.factors[at].value)
+    for edit part in wider.factors { part.log = part.log.mul_int(times) }
+    stretch = stretch.mul_int(times)
+    wider.factors[at].log = wider.factors[at].log.add(error)
+  }
+
+  wider
+}
+
+// Returns ln(to / from) in units of 2^-320, or smaller ones after `including`. Both have to be
+// among the scale's numbers.
 pub fn Scale.distance(self, from: Positive, to: Positive) -> Integer {
   claim (result.value() > 0) == (to > from) and (result.value() < 0) == (to < from)
 
-  distance = @log(to).sub(@log(from))
+  distance = @log(to / @unit).sub(@log(from / @unit))
   if distance.sign() != (to - from).sign() { panic("the logarithms keep numbers in order") }
   distance
 }
 
-fn Scale.log(self, number: Positive) -> Integer {
-  var rest: i128 = number / @unit, sum = Integer.from_int(0)
+fn Scale.log(self, ratio: i128) -> Integer {
+  var rest = ratio, sum = Integer.from_int(0)
   for factor in @factors {
     while rest >= factor.value and rest % factor.value == 0 {
       rest /= factor.value
@@ -47,6 +73,10 @@ fn Scale.log(self, number: Positive) -> Integer {
 
   if rest != 1 { panic("the number is one of the scale's") }
   sum
+}
+
+fn times_divisible(number: Positive, divisor: Positive) -> Int {
+  if number % divisor == 0 { 1 + times_divisible(number / divisor, divisor) } else { 0 }
 }
 
 // Returns numbers above 1 that share no divisor, and of which each of `numbers` is a product.

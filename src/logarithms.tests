@@ -31,3 +31,19 @@ test "a larger number is further along, however close it is" (number: Positive, 
   if number == 1 { return }
   expect Scale.of([number, number - 1, other]).distance(number - 1, number).sign() == 1
 }
+
+type Power = Int where 1 <= it <= 3
+
+test "including a number keeps the old distances in exact proportion, even if it splits a factor" (
+  a: Small,
+  b: Small,
+  power: Power,
+  other: Positive,
+) {
+  var product: i128 = b
+  for _ in 0..power { product *= a }
+  scale = Scale.of([1, product, other])
+  wider = scale.including([a])
+  expect wider.distance(1, product).mul(scale.distance(1, other))
+    == wider.distance(1, other).mul(scale.distance(1, product))
+}
