@@ -214,8 +214,10 @@ Checked on every call:
 
 Only tested:
 - Reading the numbers, the options and the two files, and so that a number's spelling doesn't matter.
-- Reading a wide sheet: its headings and units, which columns are ignored, that its fractions join,
-  and that each row gets the result that its measurements would if written one to a row.
+- Reading a wide sheet: its headings and units, that every column is read or named as ignored, that
+  its fractions join, and that each row gets the result that its measurements would if written one
+  to a row.
+- That a second row of headings, or a heading that could be two ranges, stops the run.
 - That quotes can't hide a row that has all its cells without an error.
 - Grouping rows by name, and that each sample gets the row that it would on its own.
 - Printing the results: that each column, including the two of a split sand, shows the share that
@@ -225,7 +227,7 @@ Only tested:
 - The logarithms' accuracy, and so the precise value of an interpolated share, and that a sample
   which interpolates exactly onto a boundary is found to be on it.
 - That no valid sample stops the program, even with the closest or furthest sizes and cutoffs.
-- Which of two equally close roundings wins.
+- Which of two equally close roundings wins, including a tie between the two shares of sand.
 - Where the amount at SIZE lies between its two measurements, and that the shares of sand are
   rounded in the closest way. Also that they're the same in a wide sheet, or with the rows beyond
   100% or 0% written out.
