@@ -132,6 +132,8 @@ proof fn ends_are_in_order(
 
   brackets_nest(curve, size, from)
   brackets_nest(curve, size, to)
+  amounts_nest(curve, size, from, scale)
+  amounts_nest(curve, size, to, scale)
   measurement_separates(curve, cutoffs.silt, from, scale)
   measurement_separates(curve, from, to, scale)
   measurement_separates(curve, to, cutoffs.sand, scale)
@@ -150,6 +152,18 @@ proof fn brackets_nest(curve: Curve, size: Diameter, other: Diameter) {
       inner == outer
     }
   }
+}
+
+// So its amount is within the other's bracket too.
+proof fn amounts_nest(curve: Curve, size: Diameter, other: Diameter, scale: Scale) {
+  claim if curve.bracket(size) returns outer
+      and outer.below.diameter.units <= other.units <= outer.above.diameter.units
+      and curve.bracket(other) returns inner
+      and finer_than(other, inner, scale) returns amount {
+    is_in_bracket(amount, outer)
+  }
+
+  brackets_nest(curve, size, other)
 }
 
 proof fn stays_in_bracket(low: Fraction, middle: Fraction, high: Fraction, bracket: Bracket) {
