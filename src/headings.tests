@@ -40,6 +40,14 @@ test "a heading that only resembles a size is refused" {
   ) fails :malformed
 }
 
+test "which brackets count depends on where they are" {
+  expect read(each("silt (2-63 um)", "silt (2-63 um")) == between("0.002", "0.063")
+  expect read(each("silt [2-63 um]", "silt \{2-63 um}")) fails :malformed
+  expect read("silt{each("(", "[", "\{")}.002-.05 mm") == between("0.002", "0.05")
+  expect read(each("passing 2 (mm)", "passing 2 [mm]")) fails :malformed
+  expect read("passing 2 \{mm}") is none
+}
+
 test "sizes are above 0, and a range's sizes differ" {
   expect read(each("<0um", ">0um", "0-0um", "<-2um", ">-2um", "2--5um", "2-2.0um")) fails :malformed
 }

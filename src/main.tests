@@ -4,6 +4,7 @@ import ./helpers { usda_text }
 
 const input_header = "sample,diameter_mm,percent_finer\n"
 const output_header = "sample,sand,silt,clay,class,refusal\n"
+const usda_cutoffs = "cutoff clay: 0.002\ncutoff silt: 0.05\ncutoff sand: 2\n"
 const loam = "A,0.002,17.25\nA,0.05,60\nA,2,100\n"
 
 fn with_tool(scene: fn()) {
@@ -59,11 +60,61 @@ test "the cutoffs and the classes are the ones in the user's scheme" with scenar
 
 test "on an edge that two classes include, the first in the user's scheme wins" with scenarios {
   with_tool(() => {
-    cutoffs = "cutoff clay: 0.002\ncutoff silt: 0.05\ncutoff sand: 2\n"
-    write_file("one.txt", cutoffs + "class coarse: sand >= 40\nclass fine: sand <= 40\n")
-    write_file("other.txt", cutoffs + "class fine: sand <= 40\nclass coarse: sand >= 40\n")
+    write_file("one.txt", usda_cutoffs + "class coarse: sand >= 40\nclass fine: sand <= 40\n")
+    write_file("other.txt", usda_cutoffs + "class fine: sand <= 40\nclass coarse: sand >= 40\n")
     expect run_command("-s one.txt in.csv").stdout == output_header + "A,40.0,42.7,17.3,coarse,\n"
     expect run_command("-s other.txt in.csv").stdout == output_header + "A,40.0,42.7,17.3,fine,\n"
+  })
+}
+
+test "a sample that's on an edge once its gravel is left out gets the first class" with scenarios {
+  with_tool(() => {
+    write_file(
+      "own.txt",
+      "cutoff sand: 1\ncutoff clay: 0.004\ncutoff silt: 0.063\n"
+        + "class fine: sand <= 40  # first, so it has the edge\nclass coarse: sand >= 40\n",
+    )
+
+    rows = "edge,0.004,20\nedge,0.063,48\nedge,1,80\nedge,2,100\n"
+      + "halfway,0.004,10\nhalfway,0.021,20\nhalfway,0.189,60\nhalfway,1,100\n"
+    write_file("lab.csv", input_header + rows)
+    expect run_command("-s own.txt lab.csv") == CommandResult {
+      stdout: output_header + "edge,40.0,35.0,25.0,fine,\nhalfway,60.0,30.0,10.0,coarse,\n",
+    }
+  })
+}
+
+test "a table with a gap or an overlap stops the run, with a soil that shows it" with scenarios {
+  with_tool(() => {
+    write_file("gap.txt", usda_cutoffs + "class heavy: clay > 40\nclass light: clay < 40\n")
+    expect run_command("-s gap.txt in.csv")
+      == stopped("gap.txt: no class covers sand 30, silt 30, clay 40")
+    write_file("overlap.txt", usda_cutoffs + "class heavy: clay >= 39\nclass light: clay <= 40\n")
+    expect run_command("-s overlap.txt in.csv") == stopped(
+      "overlap.txt: heavy (line 4) and light (line 5) overlap at sand 30.4, silt 30.5, clay 39.1"
+    )
+  })
+}
+
+test "rounding keeps the class, with more decimals beside a corner" with scenarios {
+  with_tool(() => {
+    rows = "edge,0.002,26.96\nedge,0.05,66.96\nedge,2,100\n"
+      + "corner,0.002,26.96\ncorner,0.05,76.92\ncorner,2,100\n"
+    expect run_rows(rows) == CommandResult {
+      stdout: output_header + "edge,33.1,40.0,26.9,loam,\ncorner,23.08,49.96,26.96,loam,\n",
+    }
+  })
+}
+
+test "shares whose class no decimals can keep are shown as fractions" with scenarios {
+  with_tool(() => {
+    classes = "class even: sand <= silt <= clay <= sand\n"
+      + "class uneven: sand > silt\nclass uneven: silt > clay\nclass uneven: clay > sand\n"
+    write_file("even.txt", usda_cutoffs + classes)
+    input = "sample,<2um,2-50um,50-2000um\nthirds,33,33,33\nother,20,30,50\n"
+    expect run_command("-s even.txt --wide", input: input) == CommandResult {
+      stdout: output_header + "thirds,100/3,100/3,100/3,even,\nother,50.0,30.0,20.0,uneven,\n",
+    }
   })
 }
 
@@ -79,6 +130,33 @@ test "each refusal has its reason, and the other samples are still classified" w
         + "D,,,,,all gravel: nothing is finer than 2 mm\n"
         + "E,,,,,line 10: percent_finer 'n/a' isn't a number\n"
         + "A,40.0,42.7,17.3,loam,\n",
+      stderr: "soil-texture: refused 4 of 5 samples\n",
+    }
+  })
+}
+
+test "numbers are read in any spelling, and a bad row refuses only its sample" with scenarios {
+  with_tool(() => {
+    input = """
+      Percent_Finer,Sample,diameter_mm
+      1e2,A,2.0
+      101,over,2
+      60 %,A,.050
+      5,zero,0
+      ,blank,2
+      27,A,2e-3
+      60,A,5e-2
+      30,twice,0.05
+      31,twice,0.050
+      """
+    expect run_command("-s usda.txt", input: input) == CommandResult {
+      exit_code: 1,
+      stdout: output_header
+        + "A,40.0,33.0,27.0,clay loam,\n"
+        + "over,,,,,line 3: 101% isn't from 0 to 100\n"
+        + "zero,,,,,line 5: a diameter of 0 mm isn't above 0\n"
+        + "blank,,,,,line 6: percent_finer is blank\n"
+        + "twice,,,,,30% finer than 0.05 mm contradicts 31% finer than 0.05 mm\n",
       stderr: "soil-texture: refused 4 of 5 samples\n",
     }
   })
@@ -253,6 +331,21 @@ test "a wide sheet of percent finer gives a row for each of its rows" with scena
         + "D,,,,,no measurement at or below the 0.002 mm cutoff\n"
         + "E,,,,,no measurement at or below the 0.002 mm cutoff\n",
       stderr: ignored("'CaCO3'") + "soil-texture: refused 3 of 5 samples\n",
+    }
+  })
+}
+
+test "a bad cell refuses its row, whose name is still warned of" with scenarios {
+  with_tool(() => {
+    input = "sample,<2mm,<50um,<2um\npit,100,60,17\nPit,101,n/a,17\nsign,100,%,17\n"
+    expect run_wide(input) == CommandResult {
+      exit_code: 1,
+      stdout: output_header
+        + "pit,40.0,43.0,17.0,loam,\n"
+        + "Pit,,,,,line 3: <2mm '101' isn't from 0 to 100\n"
+        + "sign,,,,,line 4: <50um is blank\n",
+      stderr: "soil-texture: warning: samples pit and Pit differ only in case\n"
+        + "soil-texture: refused 2 of 3 samples\n",
     }
   })
 }

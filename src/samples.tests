@@ -61,6 +61,12 @@ test "a sample keeps its first bad row" {
   expect row_problem("A,<0.002,5") == "line 2: diameter_mm '<0.002' isn't a number"
 }
 
+test "of two faults in a row, an unreadable number is named first, and then the diameter" {
+  expect row_problem("A,x,{each("y", "101")}") == "line 2: diameter_mm 'x' isn't a number"
+  expect row_problem("A,0,y") == "line 2: percent_finer 'y' isn't a number"
+  expect row_problem("A,0,101") == "line 2: a diameter of 0 mm isn't above 0"
+}
+
 test "a row that can't be pinned on a sample spoils the file" {
   expect file_problem(header + "A,2,100\n,0.05,40\n") == "line 3: the sample has no name"
   expect file_problem(header + each("A,0,05,40\n", "A,0.05\n"))
