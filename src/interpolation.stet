@@ -1,5 +1,5 @@
 // Turns a grading curve into shares of sand, silt and clay.
-part proofs/interpolation, proofs/sand_split
+part proofs/interpolation, proofs/implied_rows, proofs/scaling, proofs/sand_split
 
 import big { Integer }
 import ./curves { Bracket, Curve, Diameter, Measurement, WholeAmount }
@@ -233,94 +233,6 @@ spec fn is_at_most(a: Fraction, b: Fraction) -> Bool {
 
 spec fn is_in_bracket(amount: Fraction, bracket: Bracket) -> Bool {
   is_between(amount, bracket.below.finer.units, bracket.above.finer.units)
-}
-
-// Whether `full` is `points` with a row added for each cutoff beyond an end at 100% or 0%.
-pub spec fn is_written_out(
-  full: [Measurement],
-  points: [Measurement],
-  whole: WholeAmount,
-  cutoffs: Cutoffs,
-) -> Bool {
-  every row: Measurement {
-    size = row.diameter
-    is_at_cutoff = size == cutoffs.clay or size == cutoffs.silt or size == cutoffs.sand
-    full.has(row) == (points.has(row) or (is_at_cutoff and curves.is_implied(points, whole, row)))
-  }
-}
-
-pub proof fn implied_rows_keep_the_verdict(
-  full: [Measurement],
-  short: [Measurement],
-  whole: WholeAmount,
-  cutoffs: Cutoffs,
-) {
-  require is_written_out(full, short, whole, cutoffs), curves.are_within(short, whole)
-
-  claim curves.is_consistent(full) == curves.is_consistent(short)
-  claim spans(full, whole, cutoffs) == spans(short, whole, cutoffs)
-  claim is_all_gravel(full, cutoffs) == is_all_gravel(short, cutoffs)
-}
-
-pub proof fn implied_rows_keep_the_mix(full: Curve, short: Curve, cutoffs: Cutoffs) {
-  require is_written_out(full.points, short.points, short.whole, cutoffs), full.whole == short.whole
-
-  claim if mix_of(full, cutoffs) returns one and mix_of(short, cutoffs) returns other {
-    one == other
-  }
-
-  implied_rows_keep_the_bracket(full, short, cutoffs, cutoffs.clay)
-  implied_rows_keep_the_bracket(full, short, cutoffs, cutoffs.silt)
-  implied_rows_keep_the_bracket(full, short, cutoffs, cutoffs.sand)
-}
-
-pub proof fn scaling_keeps_the_verdict(
-  a: [Measurement],
-  a_whole: WholeAmount,
-  b: [Measurement],
-  b_whole: WholeAmount,
-  cutoffs: Cutoffs,
-) {
-  require curves.have_same_percentages(a, a_whole, b, b_whole)
-
-  claim spans(a, a_whole, cutoffs) == spans(b, b_whole, cutoffs)
-  claim is_all_gravel(a, cutoffs) == is_all_gravel(b, cutoffs)
-}
-
-pub proof fn scaling_keeps_the_shares(a: Curve, b: Curve, cutoffs: Cutoffs) {
-  require curves.have_same_percentages(a.points, a.whole, b.points, b.whole)
-
-  claim if mix_of(a, cutoffs) returns one and mix_of(b, cutoffs) returns other {
-    is_scaled(one, a.whole, other, b.whole)
-  }
-
-  curves.scaling_keeps_the_bracket(a, b, cutoffs.clay)
-  curves.scaling_keeps_the_bracket(a, b, cutoffs.silt)
-  curves.scaling_keeps_the_bracket(a, b, cutoffs.sand)
-  if mix_of(a, cutoffs) returns _ and mix_of(b, cutoffs) returns _ {
-    scale = scale_of(a, cutoffs)
-    prove scale == scale_of(b, cutoffs)
-    scaling_keeps_the_amount(a, b, cutoffs.clay, scale)
-    scaling_keeps_the_amount(a, b, cutoffs.silt, scale)
-    scaling_keeps_the_amount(a, b, cutoffs.sand, scale)
-    scaled_amounts_give_scaled_parts(
-      finer_than(cutoffs.clay, a.bracket(cutoffs.clay), scale),
-      finer_than(cutoffs.silt, a.bracket(cutoffs.silt), scale),
-      finer_than(cutoffs.sand, a.bracket(cutoffs.sand), scale),
-      a.whole,
-      finer_than(cutoffs.clay, b.bracket(cutoffs.clay), scale),
-      finer_than(cutoffs.silt, b.bracket(cutoffs.silt), scale),
-      finer_than(cutoffs.sand, b.bracket(cutoffs.sand), scale),
-      b.whole,
-    )
-  }
-}
-
-// Whether each part is the same fraction of its whole in both mixes.
-pub spec fn is_scaled(a: Mix, a_whole: WholeAmount, b: Mix, b_whole: WholeAmount) -> Bool {
-  a.sand.value() * b_whole.units == b.sand.value() * a_whole.units
-    and a.silt.value() * b_whole.units == b.silt.value() * a_whole.units
-    and a.clay.value() * b_whole.units == b.clay.value() * a_whole.units
 }
 
 // The three cutoffs share a scale, since a tie can depend on ratios at more than one of them.
