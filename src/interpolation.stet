@@ -1,11 +1,11 @@
 // Turns a grading curve into shares of sand, silt and clay.
 part proofs/interpolation, proofs/implied_rows, proofs/scaling, proofs/sand_split
 
-import big { Integer }
 import ./curves { Bracket, Curve, Diameter, Measurement, WholeAmount }
 import ./logarithms { Scale }
 import ./mixes { Mix, SandSplit }
 import ./numbers { Number }
+import ./quotients { Quotient, blend, is_at_most, is_between, is_quotient, over_one_denominator }
 
 // The largest diameter of each kind of particle. Anything larger than sand is gravel.
 pub data Cutoffs { clay: Diameter, silt: Diameter, sand: Diameter }
@@ -18,8 +18,6 @@ pub data AllGravel { cutoff: Diameter }
 pub AllGravel is Shown {
   fn text(self) -> Text { "all gravel: nothing is finer than {@cutoff} mm" }
 }
-
-data Fraction { top: Integer, bottom: Integer } where bottom.sign() > 0
 
 pub spec fn spans(points: [Measurement], whole: WholeAmount, cutoffs: Cutoffs) -> Bool {
   curves.reaches_down_to(points, cutoffs.clay) and curves.reaches_up_to(points, whole, cutoffs.sand)
@@ -152,7 +150,7 @@ pub fn split_sand(curve: Curve, cutoffs: Cutoffs, size: Diameter) -> SandSplit {
 }
 
 // Takes the amounts that are finer than the silt cutoff, the chosen size and the sand cutoff.
-fn split_between(silt: Fraction, middle: Fraction, sand: Fraction) -> SandSplit {
+fn split_between(silt: Quotient, middle: Quotient, sand: Quotient) -> SandSplit {
   proved require is_at_most(silt, middle) and is_at_most(middle, sand) and sand.top.value() > 0
 
   spec total = result.total.value()
@@ -160,9 +158,7 @@ fn split_between(silt: Fraction, middle: Fraction, sand: Fraction) -> SandSplit 
   claim is_quotient(total - result.coarser.value(), total, middle, sand)
   claim is_quotient(total - result.coarser.value() - result.finer.value(), total, silt, sand)
 
-  up_to_silt = silt.top.mul(middle.bottom).mul(sand.bottom)
-  up_to_size = middle.top.mul(silt.bottom).mul(sand.bottom)
-  up_to_sand = sand.top.mul(middle.bottom).mul(silt.bottom)
+  (up_to_silt, up_to_size, up_to_sand) = over_one_denominator(silt, middle, sand)
   proof mul_monotonic(
     silt.top.value() * middle.bottom.value(),
     middle.top.value() * silt.bottom.value(),
@@ -178,7 +174,7 @@ fn split_between(silt: Fraction, middle: Fraction, sand: Fraction) -> SandSplit 
 
 // Reads the amount at `size` off the same straight line as `finer_than` would. But where a cutoff
 // is on that line, it starts from the cutoff's own amount, so that no error can take it past that.
-fn finer_within_sand(size: Diameter, curve: Curve, cutoffs: Cutoffs, scale: Scale) -> Fraction {
+fn finer_within_sand(size: Diameter, curve: Curve, cutoffs: Cutoffs, scale: Scale) -> Quotient {
   proved require cutoffs.silt.units < size.units < cutoffs.sand.units
   proved require spans(curve.points, curve.whole, cutoffs)
 
@@ -204,34 +200,23 @@ fn finer_within_sand(size: Diameter, curve: Curve, cutoffs: Cutoffs, scale: Scal
   wider = scale.including(sizes_around(size, bracket))
   middle =
     blend(low, high, wider.distance(from.units, size.units), wider.distance(size.units, to.units))
-  proof order_carries(finer_than(cutoffs.silt, curve.bracket(cutoffs.silt), scale), low, middle)
+  proof quotients.order_carries(
+    finer_than(cutoffs.silt, curve.bracket(cutoffs.silt), scale),
+    low,
+    middle,
+  )
 
   // The same holds at the coarse end.
-  proof order_carries(middle, high, finer_than(cutoffs.sand, curve.bracket(cutoffs.sand), scale))
+  proof quotients.order_carries(
+    middle,
+    high,
+    finer_than(cutoffs.sand, curve.bracket(cutoffs.sand), scale),
+  )
   proof stays_in_bracket(low, middle, high, bracket)
   middle
 }
 
-// The amount on the straight line from `low` to `high`, at these distances from its two ends.
-fn blend(low: Fraction, high: Fraction, from_low: Integer, to_high: Integer) -> Fraction {
-  proved require from_low.value() >= 0 and to_high.value() >= 0
-
-  claim if is_at_most(low, high) { is_at_most(low, result) and is_at_most(result, high) }
-
-  middle = Fraction {
-    top: low.top.mul(high.bottom).mul(to_high).add(high.top.mul(low.bottom).mul(from_low)),
-    bottom: low.bottom.mul(high.bottom).mul(from_low.add(to_high)),
-  }
-
-  proof mean_is_between(low, middle, high, from_low.value(), to_high.value())
-  middle
-}
-
-spec fn is_at_most(a: Fraction, b: Fraction) -> Bool {
-  a.top.value() * b.bottom.value() <= b.top.value() * a.bottom.value()
-}
-
-spec fn is_in_bracket(amount: Fraction, bracket: Bracket) -> Bool {
+spec fn is_in_bracket(amount: Quotient, bracket: Bracket) -> Bool {
   is_between(amount, bracket.below.finer.units, bracket.above.finer.units)
 }
 
@@ -248,12 +233,8 @@ fn sizes_around(cutoff: Diameter, bracket: Bracket) -> List<logarithms.Positive>
   [bracket.below.diameter.units, cutoff.units, bracket.above.diameter.units]
 }
 
-spec fn is_between(amount: Fraction, low: Int, high: Int) -> Bool {
-  low * amount.bottom.value() <= amount.top.value() <= high * amount.bottom.value()
-}
-
 // Reads the amount at a cutoff off the straight line across its bracket, on a log size scale.
-fn finer_than(cutoff: Diameter, bracket: Bracket, scale: Scale) -> Fraction {
+fn finer_than(cutoff: Diameter, bracket: Bracket, scale: Scale) -> Quotient {
   spec below = bracket.below
   spec above = bracket.above
 
@@ -271,33 +252,31 @@ fn finer_than(cutoff: Diameter, bracket: Bracket, scale: Scale) -> Fraction {
     risen * (along + rest) == rise * along
   }
 
-  low = Integer.from_i128(bracket.below.finer.units)
-  high = Integer.from_i128(bracket.above.finer.units)
-  if low == high { return Fraction { top: low, bottom: Integer.from_int(1) } }
+  low = Quotient.of(bracket.below.finer.units)
+  if bracket.below.finer == bracket.above.finer { return low }
 
   from_low = scale.distance(bracket.below.diameter.units, cutoff.units)
   to_high = scale.distance(cutoff.units, bracket.above.diameter.units)
-  Fraction { top: low.mul(to_high).add(high.mul(from_low)), bottom: from_low.add(to_high) }
+  blend(low, Quotient.of(bracket.above.finer.units), from_low, to_high)
 }
 
 // Takes the amounts that are finer than the three cutoffs.
-fn without_gravel(clay: Fraction, silt: Fraction, sand: Fraction) -> Mix {
+fn without_gravel(clay: Quotient, silt: Quotient, sand: Quotient) -> Mix {
   claim has_proportions(result, clay, silt, sand)
 
-  up_to_clay = clay.top.mul(silt.bottom).mul(sand.bottom)
-  up_to_silt = silt.top.mul(clay.bottom).mul(sand.bottom)
-  up_to_sand = sand.top.mul(clay.bottom).mul(silt.bottom)
+  // The parts aren't reduced, so scaling the amounts scales them alike.
+  spec fines = result.clay.value() + result.silt.value()
+  claim result.clay.value() == clay.top.value() * silt.bottom.value() * sand.bottom.value()
+    and fines == silt.top.value() * clay.bottom.value() * sand.bottom.value()
+    and fines + result.sand.value() == sand.top.value() * clay.bottom.value() * silt.bottom.value()
+
+  (up_to_clay, up_to_silt, up_to_sand) = over_one_denominator(clay, silt, sand)
   Mix { sand: up_to_sand.sub(up_to_silt), silt: up_to_silt.sub(up_to_clay), clay: up_to_clay }
 }
 
 // Whether the clay share is clay / sand, and the clay and silt shares together are silt / sand.
-spec fn has_proportions(mix: Mix, clay: Fraction, silt: Fraction, sand: Fraction) -> Bool {
+spec fn has_proportions(mix: Mix, clay: Quotient, silt: Quotient, sand: Quotient) -> Bool {
   total = mix.sand.value() + mix.silt.value() + mix.clay.value()
   is_quotient(mix.clay.value(), total, clay, sand)
     and is_quotient(mix.clay.value() + mix.silt.value(), total, silt, sand)
-}
-
-// Whether part / whole is a / b.
-spec fn is_quotient(part: Int, whole: Int, a: Fraction, b: Fraction) -> Bool {
-  part * a.bottom.value() * b.top.value() == whole * a.top.value() * b.bottom.value()
 }

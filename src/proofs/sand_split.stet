@@ -1,7 +1,7 @@
 // Why the amount at a size within the sand lies between those at the sand's two cutoffs.
 part of interpolation
 
-proof fn sand_is_in_order(clay: Fraction, silt: Fraction, sand: Fraction) {
+proof fn sand_is_in_order(clay: Quotient, silt: Quotient, sand: Quotient) {
   claim if without_gravel(clay, silt, sand) returns _ {
     is_at_most(silt, sand) and sand.top.value() > 0
   }
@@ -12,7 +12,7 @@ proof fn sand_is_in_order(clay: Fraction, silt: Fraction, sand: Fraction) {
   }
 }
 
-proof fn same_quotient_is_same_sand(split: SandSplit, mix: Mix, silt: Fraction, sand: Fraction) {
+proof fn same_quotient_is_same_sand(split: SandSplit, mix: Mix, silt: Quotient, sand: Quotient) {
   spec whole = mix.sand.value() + mix.silt.value() + mix.clay.value()
   spec total = split.total.value()
   spec rest = total - split.coarser.value() - split.finer.value()
@@ -39,29 +39,6 @@ proof fn equal_ratios(a: Int, b: Int, c: Int, d: Int, top: Int, bottom: Int) {
   claim a * d == c * b
 }
 
-proof fn mean_is_between(
-  low: Fraction,
-  mean: Fraction,
-  high: Fraction,
-  from_low: Int,
-  to_high: Int,
-) {
-  spec low_top = low.top.value() * high.bottom.value()
-  spec high_top = high.top.value() * low.bottom.value()
-
-  require mean.top.value() == low_top * to_high + high_top * from_low, from_low >= 0, to_high >= 0
-  require mean.bottom.value() == low.bottom.value() * high.bottom.value() * (from_low + to_high)
-
-  claim if is_at_most(low, high) { is_at_most(low, mean) and is_at_most(mean, high) } by {
-    mul_monotonic(low_top, high_top, from_low * low.bottom.value())
-    mul_monotonic(low_top, high_top, to_high * high.bottom.value())
-  }
-}
-
-proof fn order_carries(a: Fraction, b: Fraction, c: Fraction) {
-  claim if is_at_most(a, b) and is_at_most(b, c) { is_at_most(a, c) }
-}
-
 // Amounts at two sizes are in order if one of the sizes was measured, or is implied.
 proof fn measurement_separates(curve: Curve, small: Diameter, large: Diameter, scale: Scale) {
   require small.units <= large.units
@@ -79,7 +56,7 @@ proof fn measurement_separates(curve: Curve, small: Diameter, large: Diameter, s
       and (first.above.diameter == small or second.below.diameter == large)
       and finer_than(small, first, scale) returns a
       and finer_than(large, second, scale) returns b {
-    limit_separates(
+    quotients.limit_separates(
       a,
       if first.above.diameter == small {
         first.above.finer.units
@@ -89,14 +66,6 @@ proof fn measurement_separates(curve: Curve, small: Diameter, large: Diameter, s
       b,
     )
   }
-}
-
-proof fn limit_separates(a: Fraction, limit: Int, b: Fraction) {
-  require a.top.value() <= limit * a.bottom.value(), limit * b.bottom.value() <= b.top.value()
-
-  claim is_at_most(a, b)
-
-  mul_monotonic(a.top.value(), limit * a.bottom.value(), b.bottom.value())
 }
 
 // Each end is a cutoff, or else the measurement nearest to `size` on that side.
@@ -166,7 +135,7 @@ proof fn amounts_nest(curve: Curve, size: Diameter, other: Diameter, scale: Scal
   brackets_nest(curve, size, other)
 }
 
-proof fn stays_in_bracket(low: Fraction, middle: Fraction, high: Fraction, bracket: Bracket) {
+proof fn stays_in_bracket(low: Quotient, middle: Quotient, high: Quotient, bracket: Bracket) {
   claim if is_at_most(low, middle)
       and is_at_most(middle, high)
       and is_in_bracket(low, bracket)

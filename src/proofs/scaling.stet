@@ -51,9 +51,9 @@ pub spec fn is_scaled(a: Mix, a_whole: WholeAmount, b: Mix, b_whole: WholeAmount
 }
 
 spec fn is_same_amount(
-  a: Fraction,
+  a: Quotient,
   a_whole: WholeAmount,
-  b: Fraction,
+  b: Quotient,
   b_whole: WholeAmount,
 ) -> Bool {
   a.bottom.value() == b.bottom.value()
@@ -110,13 +110,13 @@ proof fn scaled_ends_give_a_scaled_amount(
 }
 
 proof fn scaled_amounts_give_scaled_parts(
-  a_clay: Fraction,
-  a_silt: Fraction,
-  a_sand: Fraction,
+  a_clay: Quotient,
+  a_silt: Quotient,
+  a_sand: Quotient,
   a_whole: WholeAmount,
-  b_clay: Fraction,
-  b_silt: Fraction,
-  b_sand: Fraction,
+  b_clay: Quotient,
+  b_silt: Quotient,
+  b_sand: Quotient,
   b_whole: WholeAmount,
 ) {
   require is_same_amount(a_clay, a_whole, b_clay, b_whole)
@@ -156,9 +156,9 @@ proof fn scaled_amounts_give_scaled_parts(
 }
 
 proof fn product_keeps_scale(
-  a: Fraction,
+  a: Quotient,
   a_whole: WholeAmount,
-  b: Fraction,
+  b: Quotient,
   b_whole: WholeAmount,
   x: Int,
   y: Int,
