@@ -2,6 +2,7 @@
 import scan
 import ./conditions
 import ./curves { Curve, Measurement }
+import ./interpolation { Cutoffs }
 import ./numbers { Number }
 import ./regions { Region }
 import ./schemes { Scheme }
@@ -10,6 +11,10 @@ const usda_bytes: [u8] = embed "../usda.txt"
 
 pub fn usda_text() -> Text { usda_bytes.utf8() else panic("usda.txt is UTF-8") }
 pub fn usda() -> Scheme { schemes.read(usda_text()) }
+
+pub fn usda_cutoffs() -> Cutoffs {
+  Cutoffs { clay: Number.read("0.002"), silt: Number.read("0.05"), sand: Number.read("2") }
+}
 
 // Reads a diameter and the percentage finer than it, as in "0.002:15".
 pub fn measurement(text: Str) -> Measurement {

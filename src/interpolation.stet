@@ -1,11 +1,11 @@
 // Turns a grading curve into shares of sand, silt and clay.
-part proofs/interpolation, proofs/implied_rows, proofs/scaling, proofs/sand_split
+part proofs/interpolation, proofs/implied_rows, proofs/scaling
 
 import ./curves { Bracket, Curve, Diameter, Measurement, WholeAmount }
 import ./logarithms { Scale }
-import ./mixes { Mix, SandSplit }
+import ./mixes { Mix }
 import ./numbers { Number }
-import ./quotients { Quotient, blend, is_at_most, is_between, is_quotient, over_one_denominator }
+import ./quotients { Quotient, blend, is_between, is_quotient, over_one_denominator }
 
 // The largest diameter of each kind of particle. Anything larger than sand is gravel.
 pub data Cutoffs { clay: Diameter, silt: Diameter, sand: Diameter }
@@ -19,44 +19,34 @@ pub AllGravel is Shown {
   fn text(self) -> Text { "all gravel: nothing is finer than {@cutoff} mm" }
 }
 
-pub spec fn spans(points: [Measurement], whole: WholeAmount, cutoffs: Cutoffs) -> Bool {
-  curves.reaches_down_to(points, cutoffs.clay) and curves.reaches_up_to(points, whole, cutoffs.sand)
-}
+// Reads the amount at a cutoff off the straight line across its bracket, on a log size scale.
+pub fn finer_than(cutoff: Diameter, bracket: Bracket, scale: Scale) -> Quotient {
+  spec below = bracket.below
+  spec above = bracket.above
 
-pub spec fn is_all_gravel(points: [Measurement], cutoffs: Cutoffs) -> Bool {
-  any point in points {
-    point.diameter.units >= cutoffs.sand.units and point.finer.units == 0
+  proved require below.diameter.units <= cutoff.units <= above.diameter.units
+  proved require below.finer.units <= above.finer.units
+
+  claim is_between(result, below.finer.units, above.finer.units)
+
+  // It has risen by the same fraction of the bracket as the cutoff is along it.
+  claim if below.finer != above.finer {
+    risen = result.top.value() - below.finer.units * result.bottom.value()
+    rise = (above.finer.units - below.finer.units) * result.bottom.value()
+    along = scale.distance(below.diameter.units, cutoff.units).value()
+    rest = scale.distance(cutoff.units, above.diameter.units).value()
+    risen * (along + rest) == rise * along
   }
+
+  low = Quotient.of(bracket.below.finer.units)
+  if bracket.below.finer == bracket.above.finer { return low }
+
+  from_low = scale.distance(bracket.below.diameter.units, cutoff.units)
+  to_high = scale.distance(cutoff.units, bracket.above.diameter.units)
+  blend(low, Quotient.of(bracket.above.finer.units), from_low, to_high)
 }
 
-// Whether part / whole could be the amount finer than `cutoff`, out of that finer than `sand`. Each
-// amount is at least what passed a smaller sieve, and at most what passed a larger one. So if both
-// sizes were measured, only one share fits.
-spec fn fits(
-  part: Int,
-  whole: Int,
-  points: [Measurement],
-  cutoff: Diameter,
-  sand: Diameter,
-) -> Bool {
-  every a in points {
-    every b in points {
-      (if a.diameter.units <= cutoff.units and b.diameter.units >= sand.units {
-        part * b.finer.units >= whole * a.finer.units
-      })
-        and (if a.diameter.units >= cutoff.units and b.diameter.units <= sand.units {
-          part * b.finer.units <= whole * a.finer.units
-        })
-    }
-  }
-}
-
-pub spec fn agrees_with(mix: Mix, points: [Measurement], cutoffs: Cutoffs) -> Bool {
-  total = mix.sand.value() + mix.silt.value() + mix.clay.value()
-  fits(mix.clay.value(), total, points, cutoffs.clay, cutoffs.sand)
-    and fits(mix.clay.value() + mix.silt.value(), total, points, cutoffs.silt, cutoffs.sand)
-}
-
+// The shares of the soil without its gravel.
 pub fn mix_of(curve: Curve, cutoffs: Cutoffs) -> Mix {
   claim (fails curves.NotSpanned) == not spans(curve.points, curve.whole, cutoffs)
   claim succeeds
@@ -110,158 +100,8 @@ pub fn mix_of(curve: Curve, cutoffs: Cutoffs) -> Mix {
   mix
 }
 
-// Divides the sand that `mix_of` finds into what's above and below `size`.
-pub fn split_sand(curve: Curve, cutoffs: Cutoffs, size: Diameter) -> SandSplit {
-  require cutoffs.is_within_sand(size)
-  proved require mix_of(curve, cutoffs) returns _
-
-  claim succeeds
-  claim if succeeds { result.is_sand_of(mix_of(curve, cutoffs)) }
-
-  // What's left without the coarser sand contradicts nothing that was measured.
-  claim if succeeds {
-    total = result.total.value()
-    fits(total - result.coarser.value(), total, curve.points, size, cutoffs.sand)
-  }
-
-  // With `size` in this scale, the logarithms' last bits would differ from those that gave the mix.
-  scale = scale_of(curve, cutoffs)
-  silt = finer_than(cutoffs.silt, curve.bracket(cutoffs.silt), scale)
-  sand = finer_than(cutoffs.sand, curve.bracket(cutoffs.sand), scale)
-  spec mix = mix_of(curve, cutoffs)
-  proof sand_is_in_order(finer_than(cutoffs.clay, curve.bracket(cutoffs.clay), scale), silt, sand)
-  middle = finer_within_sand(size, curve, cutoffs, scale)
-  split = split_between(silt, middle, sand)
-
-  spec total = split.total.value()
-  proof same_quotient_is_same_sand(split, mix, silt, sand)
-  proof neighbors_are_enough(middle, curve, size, curve.bracket(size))
-  proof neighbors_are_enough(sand, curve, cutoffs.sand, curve.bracket(cutoffs.sand))
-  proof quotient_fits(
-    total - split.coarser.value(),
-    total,
-    middle,
-    sand,
-    curve.points,
-    size,
-    cutoffs.sand,
-  )
-  split
-}
-
-// Takes the amounts that are finer than the silt cutoff, the chosen size and the sand cutoff.
-fn split_between(silt: Quotient, middle: Quotient, sand: Quotient) -> SandSplit {
-  proved require is_at_most(silt, middle) and is_at_most(middle, sand) and sand.top.value() > 0
-
-  spec total = result.total.value()
-  claim if middle.top.value() >= 0 { result.coarser.value() <= total }
-  claim is_quotient(total - result.coarser.value(), total, middle, sand)
-  claim is_quotient(total - result.coarser.value() - result.finer.value(), total, silt, sand)
-
-  (up_to_silt, up_to_size, up_to_sand) = over_one_denominator(silt, middle, sand)
-  proof mul_monotonic(
-    silt.top.value() * middle.bottom.value(),
-    middle.top.value() * silt.bottom.value(),
-    sand.bottom.value(),
-  )
-  proof mul_monotonic(
-    middle.top.value() * sand.bottom.value(),
-    sand.top.value() * middle.bottom.value(),
-    silt.bottom.value(),
-  )
-  SandSplit(up_to_sand.sub(up_to_size), up_to_size.sub(up_to_silt), up_to_sand)
-}
-
-// Reads the amount at `size` off the same straight line as `finer_than` would. But where a cutoff
-// is on that line, it starts from the cutoff's own amount, so that no error can take it past that.
-fn finer_within_sand(size: Diameter, curve: Curve, cutoffs: Cutoffs, scale: Scale) -> Quotient {
-  proved require cutoffs.silt.units < size.units < cutoffs.sand.units
-  proved require spans(curve.points, curve.whole, cutoffs)
-
-  claim succeeds
-  claim if succeeds
-      and finer_than(cutoffs.silt, curve.bracket(cutoffs.silt), scale) returns silt
-      and finer_than(cutoffs.sand, curve.bracket(cutoffs.sand), scale) returns sand
-      and is_at_most(silt, sand) {
-    is_at_most(silt, result)
-      and is_at_most(result, sand)
-      and is_in_bracket(result, curve.bracket(size))
-  }
-
-  bracket = curve.bracket(size)
-  (below, above) = (bracket.below.diameter, bracket.above.diameter)
-  from = if below.units < cutoffs.silt.units { cutoffs.silt } else { below }
-  to = if above.units > cutoffs.sand.units { cutoffs.sand } else { above }
-  low = finer_than(from, curve.bracket(from), scale)
-  proof ends_are_in_order(curve, cutoffs, size, from, to, scale)
-  if from == to { return low }
-
-  high = finer_than(to, curve.bracket(to), scale)
-  wider = scale.including(sizes_around(size, bracket))
-  middle =
-    blend(low, high, wider.distance(from.units, size.units), wider.distance(size.units, to.units))
-  proof quotients.order_carries(
-    finer_than(cutoffs.silt, curve.bracket(cutoffs.silt), scale),
-    low,
-    middle,
-  )
-
-  // The same holds at the coarse end.
-  proof quotients.order_carries(
-    middle,
-    high,
-    finer_than(cutoffs.sand, curve.bracket(cutoffs.sand), scale),
-  )
-  proof stays_in_bracket(low, middle, high, bracket)
-  middle
-}
-
-spec fn is_in_bracket(amount: Quotient, bracket: Bracket) -> Bool {
-  is_between(amount, bracket.below.finer.units, bracket.above.finer.units)
-}
-
-// The three cutoffs share a scale, since a tie can depend on ratios at more than one of them.
-fn scale_of(curve: Curve, cutoffs: Cutoffs) -> Scale { Scale.of(sizes_used(curve, cutoffs)) }
-
-fn sizes_used(curve: Curve, cutoffs: Cutoffs) -> List<logarithms.Positive> {
-  sizes_around(cutoffs.clay, curve.bracket(cutoffs.clay))
-    + sizes_around(cutoffs.silt, curve.bracket(cutoffs.silt))
-    + sizes_around(cutoffs.sand, curve.bracket(cutoffs.sand))
-}
-
-fn sizes_around(cutoff: Diameter, bracket: Bracket) -> List<logarithms.Positive> {
-  [bracket.below.diameter.units, cutoff.units, bracket.above.diameter.units]
-}
-
-// Reads the amount at a cutoff off the straight line across its bracket, on a log size scale.
-fn finer_than(cutoff: Diameter, bracket: Bracket, scale: Scale) -> Quotient {
-  spec below = bracket.below
-  spec above = bracket.above
-
-  proved require below.diameter.units <= cutoff.units <= above.diameter.units
-  proved require below.finer.units <= above.finer.units
-
-  claim is_between(result, below.finer.units, above.finer.units)
-
-  // It has risen by the same fraction of the bracket as the cutoff is along it.
-  claim if below.finer != above.finer {
-    risen = result.top.value() - below.finer.units * result.bottom.value()
-    rise = (above.finer.units - below.finer.units) * result.bottom.value()
-    along = scale.distance(below.diameter.units, cutoff.units).value()
-    rest = scale.distance(cutoff.units, above.diameter.units).value()
-    risen * (along + rest) == rise * along
-  }
-
-  low = Quotient.of(bracket.below.finer.units)
-  if bracket.below.finer == bracket.above.finer { return low }
-
-  from_low = scale.distance(bracket.below.diameter.units, cutoff.units)
-  to_high = scale.distance(cutoff.units, bracket.above.diameter.units)
-  blend(low, Quotient.of(bracket.above.finer.units), from_low, to_high)
-}
-
 // Takes the amounts that are finer than the three cutoffs.
-fn without_gravel(clay: Quotient, silt: Quotient, sand: Quotient) -> Mix {
+pub fn without_gravel(clay: Quotient, silt: Quotient, sand: Quotient) -> Mix {
   claim has_proportions(result, clay, silt, sand)
 
   // The parts aren't reduced, so scaling the amounts scales them alike.
@@ -272,6 +112,57 @@ fn without_gravel(clay: Quotient, silt: Quotient, sand: Quotient) -> Mix {
 
   (up_to_clay, up_to_silt, up_to_sand) = over_one_denominator(clay, silt, sand)
   Mix { sand: up_to_sand.sub(up_to_silt), silt: up_to_silt.sub(up_to_clay), clay: up_to_clay }
+}
+
+// The three cutoffs share a scale, since a tie can depend on ratios at more than one of them.
+pub fn scale_of(curve: Curve, cutoffs: Cutoffs) -> Scale { Scale.of(sizes_used(curve, cutoffs)) }
+
+fn sizes_used(curve: Curve, cutoffs: Cutoffs) -> List<logarithms.Positive> {
+  sizes_around(cutoffs.clay, curve.bracket(cutoffs.clay))
+    + sizes_around(cutoffs.silt, curve.bracket(cutoffs.silt))
+    + sizes_around(cutoffs.sand, curve.bracket(cutoffs.sand))
+}
+
+pub fn sizes_around(cutoff: Diameter, bracket: Bracket) -> List<logarithms.Positive> {
+  [bracket.below.diameter.units, cutoff.units, bracket.above.diameter.units]
+}
+
+pub spec fn spans(points: [Measurement], whole: WholeAmount, cutoffs: Cutoffs) -> Bool {
+  curves.reaches_down_to(points, cutoffs.clay) and curves.reaches_up_to(points, whole, cutoffs.sand)
+}
+
+pub spec fn is_all_gravel(points: [Measurement], cutoffs: Cutoffs) -> Bool {
+  any point in points {
+    point.diameter.units >= cutoffs.sand.units and point.finer.units == 0
+  }
+}
+
+// Whether part / whole could be the amount finer than `cutoff`, out of that finer than `sand`. Each
+// amount is at least what passed a smaller sieve, and at most what passed a larger one. So if both
+// sizes were measured, only one share fits.
+pub spec fn fits(
+  part: Int,
+  whole: Int,
+  points: [Measurement],
+  cutoff: Diameter,
+  sand: Diameter,
+) -> Bool {
+  every a in points {
+    every b in points {
+      (if a.diameter.units <= cutoff.units and b.diameter.units >= sand.units {
+        part * b.finer.units >= whole * a.finer.units
+      })
+        and (if a.diameter.units >= cutoff.units and b.diameter.units <= sand.units {
+          part * b.finer.units <= whole * a.finer.units
+        })
+    }
+  }
+}
+
+pub spec fn agrees_with(mix: Mix, points: [Measurement], cutoffs: Cutoffs) -> Bool {
+  total = mix.sand.value() + mix.silt.value() + mix.clay.value()
+  fits(mix.clay.value(), total, points, cutoffs.clay, cutoffs.sand)
+    and fits(mix.clay.value() + mix.silt.value(), total, points, cutoffs.silt, cutoffs.sand)
 }
 
 // Whether the clay share is clay / sand, and the clay and silt shares together are silt / sand.

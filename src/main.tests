@@ -4,7 +4,7 @@ import ./helpers { usda_text }
 
 const input_header = "sample,diameter_mm,percent_finer\n"
 const output_header = "sample,sand,silt,clay,class,refusal\n"
-const usda_cutoffs = "cutoff clay: 0.002\ncutoff silt: 0.05\ncutoff sand: 2\n"
+const cutoff_lines = "cutoff clay: 0.002\ncutoff silt: 0.05\ncutoff sand: 2\n"
 const loam = "A,0.002,17.25\nA,0.05,60\nA,2,100\n"
 
 fn with_tool(scene: fn()) {
@@ -60,8 +60,8 @@ test "the cutoffs and the classes are the ones in the user's scheme" with scenar
 
 test "on an edge that two classes include, the first in the user's scheme wins" with scenarios {
   with_tool(() => {
-    write_file("one.txt", usda_cutoffs + "class coarse: sand >= 40\nclass fine: sand <= 40\n")
-    write_file("other.txt", usda_cutoffs + "class fine: sand <= 40\nclass coarse: sand >= 40\n")
+    write_file("one.txt", cutoff_lines + "class coarse: sand >= 40\nclass fine: sand <= 40\n")
+    write_file("other.txt", cutoff_lines + "class fine: sand <= 40\nclass coarse: sand >= 40\n")
     expect run_command("-s one.txt in.csv").stdout == output_header + "A,40.0,42.7,17.3,coarse,\n"
     expect run_command("-s other.txt in.csv").stdout == output_header + "A,40.0,42.7,17.3,fine,\n"
   })
@@ -86,10 +86,10 @@ test "a sample that's on an edge once its gravel is left out gets the first clas
 
 test "a table with a gap or an overlap stops the run, with a soil that shows it" with scenarios {
   with_tool(() => {
-    write_file("gap.txt", usda_cutoffs + "class heavy: clay > 40\nclass light: clay < 40\n")
+    write_file("gap.txt", cutoff_lines + "class heavy: clay > 40\nclass light: clay < 40\n")
     expect run_command("-s gap.txt in.csv")
       == stopped("gap.txt: no class covers sand 30, silt 30, clay 40")
-    write_file("overlap.txt", usda_cutoffs + "class heavy: clay >= 39\nclass light: clay <= 40\n")
+    write_file("overlap.txt", cutoff_lines + "class heavy: clay >= 39\nclass light: clay <= 40\n")
     expect run_command("-s overlap.txt in.csv") == stopped(
       "overlap.txt: heavy (line 4) and light (line 5) overlap at sand 30.4, silt 30.5, clay 39.1"
     )
@@ -110,7 +110,7 @@ test "shares whose class no decimals can keep are shown as fractions" with scena
   with_tool(() => {
     classes = "class even: sand <= silt <= clay <= sand\n"
       + "class uneven: sand > silt\nclass uneven: silt > clay\nclass uneven: clay > sand\n"
-    write_file("even.txt", usda_cutoffs + classes)
+    write_file("even.txt", cutoff_lines + classes)
     input = "sample,<2um,2-50um,50-2000um\nthirds,33,33,33\nother,20,30,50\n"
     expect run_command("-s even.txt --wide", input: input) == CommandResult {
       stdout: output_header + "thirds,100/3,100/3,100/3,even,\nother,50.0,30.0,20.0,uneven,\n",

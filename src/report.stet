@@ -6,6 +6,7 @@ import ./interpolation { Cutoffs }
 import ./regions { class_at }
 import ./rounding { Decimals }
 import ./samples { Sample }
+import ./sand_split
 import ./schemes { Scheme }
 import ./tables { Texture }
 
@@ -59,7 +60,7 @@ fn row_of(sample: Sample, scheme: Scheme, decimals: Decimals, split_at: Diameter
   [sand, silt, clay] = texture.shares.texts()
   size = split_at else return Row { sands: [sand], silt, clay, class: texture.class }
   curve = Curve.of(sample.measurements, sample.whole)
-  split = interpolation.split_sand(curve, scheme.cutoffs, size)
+  split = sand_split.split_sand(curve, scheme.cutoffs, size)
   proof rounding.any_split_can_be_shown(
     texture.shares,
     interpolation.mix_of(curve, scheme.cutoffs),

@@ -1,7 +1,7 @@
 // Why amounts that lie between their neighbors give shares that agree with every measurement.
 part of interpolation
 
-spec fn is_in_order(amount: Quotient, points: [Measurement], cutoff: Diameter) -> Bool {
+pub spec fn is_in_order(amount: Quotient, points: [Measurement], cutoff: Diameter) -> Bool {
   every point in points {
     measured = point.finer.units * amount.bottom.value()
     (point.diameter.units > cutoff.units or measured <= amount.top.value())
@@ -9,14 +9,19 @@ spec fn is_in_order(amount: Quotient, points: [Measurement], cutoff: Diameter) -
   }
 }
 
-proof fn neighbors_are_enough(amount: Quotient, curve: Curve, cutoff: Diameter, bracket: Bracket) {
+pub proof fn neighbors_are_enough(
+  amount: Quotient,
+  curve: Curve,
+  cutoff: Diameter,
+  bracket: Bracket,
+) {
   require curve.bracket(cutoff) returns found and found == bracket
   require is_between(amount, bracket.below.finer.units, bracket.above.finer.units)
 
   claim is_in_order(amount, curve.points, cutoff)
 }
 
-proof fn quotient_fits(
+pub proof fn quotient_fits(
   part: Int,
   whole: Int,
   amount: Quotient,

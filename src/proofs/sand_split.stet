@@ -1,12 +1,12 @@
 // Why the amount at a size within the sand lies between those at the sand's two cutoffs.
-part of interpolation
+part of sand_split
 
 proof fn sand_is_in_order(clay: Quotient, silt: Quotient, sand: Quotient) {
-  claim if without_gravel(clay, silt, sand) returns _ {
+  claim if interpolation.without_gravel(clay, silt, sand) returns _ {
     is_at_most(silt, sand) and sand.top.value() > 0
   }
 
-  if without_gravel(clay, silt, sand) returns mix {
+  if interpolation.without_gravel(clay, silt, sand) returns mix {
     gap = sand.top.value() * silt.bottom.value() - silt.top.value() * sand.bottom.value()
     prove gap * clay.bottom.value() == mix.sand.value()
   }
