@@ -1,10 +1,10 @@
 // These tests run the real main on a simulated machine.
 import server/scenarios { CommandResult, run_command, start_command, write_file }
-import ./helpers { usda_text }
+import ./helpers {
+  cutoff_lines, doubt, input_header, input_headings, output_header, row_in_a_cell, rows_read_as_one,
+  second_headings, usda_text,
+}
 
-const input_header = "sample,diameter_mm,percent_finer\n"
-const output_header = "sample,sand,silt,clay,class,refusal\n"
-const cutoff_lines = "cutoff clay: 0.002\ncutoff silt: 0.05\ncutoff sand: 2\n"
 const loam = "A,0.002,17.25\nA,0.05,60\nA,2,100\n"
 
 fn with_tool(scene: fn()) {
@@ -23,7 +23,9 @@ fn stopped(message: Str) -> CommandResult {
   CommandResult { exit_code: 2, stderr: "soil-texture: {message}\n" }
 }
 
-fn ignored(columns: Str) -> Text { "soil-texture: warning: ignored columns: {columns}\n" }
+fn warning(message: Str) -> Text { "soil-texture: warning: {message}\n" }
+
+fn ignored(columns: Str) -> Text { warning("ignored columns: {columns}") }
 
 test "samples come from a file or from standard input" with scenarios {
   with_tool(() => {
@@ -231,15 +233,14 @@ test "a file that can't be used stops the run before any output" with scenarios 
 
 test "ditto marks that hide a row stop the run" with scenarios {
   with_tool(() => {
-    problem = "a quote may be hiding a row: a cell runs over a line's end and has a row's commas"
-    in_notes = "sample,diameter_mm,percent_finer,notes\nB,0.002,15,hydrometer\n"
+    in_notes = "{input_headings},notes\nB,0.002,15,hydrometer\n"
       + "B,0.02,40,\"\nB,0.05,70,\"\nB,0.25,72,sieve\nB,2,100,sieve\n"
     expect run_command("-s usda.txt", input: in_notes)
-      == stopped("standard input: line 3: {problem}")
+      == stopped("standard input: line 3: {row_in_a_cell}")
     in_site = "sample,site,diameter_mm,percent_finer\nB,north,0.002,15\nB,north,0.01,30\n"
       + "B,\",0.02,40\nB,\",0.05,70\nB,north,2,100\n"
     expect run_command("-s usda.txt", input: in_site)
-      == stopped("standard input: line 4: {problem}")
+      == stopped("standard input: line 4: {row_in_a_cell}")
   })
 }
 
@@ -252,9 +253,8 @@ test "ditto marks in three columns stop the run too" with scenarios {
       B,",",",0.25,72
       B,north,2 May,JS,2,100
       """
-    problem =
-      "a quote may be hiding a row: several lines that each have a row's commas were read as one"
-    expect run_command("-s usda.txt", input: input) == stopped("standard input: line 3: {problem}")
+    expect run_command("-s usda.txt", input: input)
+      == stopped("standard input: line 3: {rows_read_as_one}")
     other = """
       sample,site,by,date,diameter_mm,percent_finer
       B,x,y,z,0.002,15
@@ -262,13 +262,14 @@ test "ditto marks in three columns stop the run too" with scenarios {
       B,",",",0.05,70
       B,x,y,z,2,100
       """
-    expect run_command("-s usda.txt", input: other) == stopped("standard input: line 3: {problem}")
+    expect run_command("-s usda.txt", input: other)
+      == stopped("standard input: line 3: {rows_read_as_one}")
   })
 }
 
 test "a note may have two lines, many commas or a doubled quote" with scenarios {
   with_tool(() => {
-    input = "sample,diameter_mm,percent_finer,notes\nB,0.002,15,\"wet, dark,\nsticky\"\n"
+    input = "{input_headings},notes\nB,0.002,15,\"wet, dark,\nsticky\"\n"
       + "B,0.05,70,\"a, b, c, d\"\nB,2,100,\nB,9.5,100,\"3/8\"\"\"\n"
     expect run_command("-s usda.txt", input: input)
       == CommandResult { stdout: output_header + "B,30.0,55.0,15.0,silt loam,\n" }
@@ -281,7 +282,7 @@ test "names that differ only in case stay apart, with a warning" with scenarios 
       "P1 Ab,0.002,17\nP1 Ab,0.05,60\nP1 Ab,2,100\nP1 AB,0.002,27\nP1 AB,0.05,60\nP1 AB,2,100\n"
     expect run_rows(rows) == CommandResult {
       stdout: output_header + "P1 Ab,40.0,43.0,17.0,loam,\nP1 AB,40.0,33.0,27.0,clay loam,\n",
-      stderr: "soil-texture: warning: samples P1 Ab and P1 AB differ only in case\n",
+      stderr: warning("samples P1 Ab and P1 AB differ only in case"),
     }
   })
 }
@@ -291,7 +292,7 @@ test "a refused name is warned of too, on one whole line, unless the run stops" 
     tail = "1".repeat(2000)
     rows = "\"B\n\u{1b}{tail}\",2,100\n\"b\n\u{1b}{tail}\",2,n/a\n"
     expect run_rows(rows).stderr
-      == "soil-texture: warning: samples B\\x0a\\x1b{tail} and b\\x0a\\x1b{tail} differ only in case\n"
+      == warning("samples B\\x0a\\x1b{tail} and b\\x0a\\x1b{tail} differ only in case")
         + "soil-texture: refused 2 of 2 samples\n"
     expect run_rows(rows + ",2,100") == stopped("standard input: line 6: the sample has no name")
   })
@@ -344,7 +345,7 @@ test "a bad cell refuses its row, whose name is still warned of" with scenarios 
         + "pit,40.0,43.0,17.0,loam,\n"
         + "Pit,,,,,line 3: <2mm '101' isn't from 0 to 100\n"
         + "sign,,,,,line 4: <50um is blank\n",
-      stderr: "soil-texture: warning: samples pit and Pit differ only in case\n"
+      stderr: warning("samples pit and Pit differ only in case")
         + "soil-texture: refused 2 of 3 samples\n",
     }
   })
@@ -359,7 +360,7 @@ test "an ignored column gets a warning, but only in a wide sheet" with scenarios
       == CommandResult { stdout, stderr: ignored("'depth', 'No.\\x0a\\x1b200'") }
     expect run_wide(input + ",,1,2,3,4")
       == stopped("standard input: line 3: the sample has no name")
-    expect run_command("-s usda.txt", input: "sample,diameter_mm,percent_finer,No. 200\n")
+    expect run_command("-s usda.txt", input: "{input_headings},No. 200\n")
       == CommandResult { stdout: output_header }
   })
 }
@@ -383,26 +384,21 @@ test "percent finer that totals about 100% keeps its result, with a warning" wit
   with_tool(() => {
     input = "sample,Clay (<2um),Silt (<50um),Sand (<2mm)\nB,30,32,38\n"
     stdout = output_header + "B,15.8,5.3,78.9,clay,\n"
-    doubt = "totals about 100%, so its cells may be fractions, not percent finer\n"
-    expect run_wide(input)
-      == CommandResult { stdout, stderr: "soil-texture: warning: line 2 {doubt}" }
+    expect run_wide(input) == CommandResult { stdout, stderr: warning(doubt(2)) }
     expect run_wide(input + "C,40,30,29\n") == CommandResult {
       exit_code: 1,
       stdout: stdout + "C,,,,,40% finer than 0.002 mm contradicts 30% finer than 0.05 mm\n",
-      stderr: "soil-texture: warning: line 2 {doubt}"
-        + "soil-texture: warning: line 3 {doubt}"
-        + "soil-texture: refused 1 of 2 samples\n",
+      stderr: warning(doubt(2)) + warning(doubt(3)) + "soil-texture: refused 1 of 2 samples\n",
     }
   })
 }
 
 test "a second row of headings stops the run, even if it matches the first" with scenarios {
   with_tool(() => {
-    problem = "this looks like a second row of headings"
     input = "sample,<2um,2-50um,50-2000um\nA,10,20,70\nsample,50-2000um,2-50um,<2um\nB,70,20,10\n"
-    expect run_wide(input) == stopped("standard input: line 3: {problem}")
+    expect run_wide(input) == stopped("standard input: line 3: {second_headings}")
     expect run_rows(loam + "Sample,Diameter_mm,Percent_finer\n" + loam.replace("A", "B"))
-      == stopped("standard input: line 5: {problem}")
+      == stopped("standard input: line 5: {second_headings}")
   })
 }
 
@@ -420,10 +416,7 @@ test "a name, an ignored cell or a trace amount isn't taken for a heading" with 
         + "Sample,40.0,43.0,17.0,loam,\n"
         + "trace,,,,,line 3: <2um '<0.1' isn't a number\n"
         + "C,,,,,40% finer than 0.002 mm contradicts 30% finer than 0.05 mm\n",
-      stderr: ignored("'sieved to'")
-        + "soil-texture: warning: line 4 totals about 100%, "
-        + "so its cells may be fractions, not percent finer\n"
-        + "soil-texture: refused 2 of 3 samples\n",
+      stderr: ignored("'sieved to'") + warning(doubt(4)) + "soil-texture: refused 2 of 3 samples\n",
     }
   })
 }
@@ -532,10 +525,7 @@ test "a gap between fractions stops the run" with scenarios {
 test "ditto marks stop the run in a wide sheet too" with scenarios {
   with_tool(() => {
     input = "sample,site,by,date,<2um\nA,x,y,z,15\nB,\",\",\",40\nC,\",\",\",70\n"
-    expect run_wide(input) == stopped(
-      "standard input: line 3: a quote may be hiding a row: "
-        + "several lines that each have a row's commas were read as one"
-    )
+    expect run_wide(input) == stopped("standard input: line 3: {rows_read_as_one}")
   })
 }
 

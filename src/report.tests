@@ -1,12 +1,12 @@
 import big
 import decimal
 import random
-import ./helpers { usda }
+import ./helpers { input_header, output_header, usda }
 import ./numbers { Number }
 import ./wide
 
 fn report_of(rows: [Text], split_at: Diameter? = none) -> Text {
-  text = "sample,diameter_mm,percent_finer\n" + rows.join("\n")
+  text = input_header + rows.join("\n")
   Report.of(samples.read(text).samples, usda(), 1, split_at).text
 }
 
@@ -273,7 +273,7 @@ test "each sample gets the row that it would on its own, in the order of first r
   var names = List<Text>()
   for row in rows { names.push_unique(row.cut(',').0) }
 
-  var expected = "sample,sand,silt,clay,class,refusal\n"
+  var expected = Text(output_header)
   for name in names {
     // The other samples' rows are left blank, so that a bad row keeps its line number.
     alone: List<Text> = rows.map(row => if row.cut(',').0 == name { row } else { ",," })
@@ -290,6 +290,13 @@ type SieveIndex = Int where 0 <= it < sieves.size
 type AmountIndex = Int where 0 <= it < amounts.size
 type Readings = List<(SieveIndex, AmountIndex)> where 1 <= it.size <= 4
 
+// The sizes in order, and their percentages: either in order too, or as they were drawn.
+fn each_curve(readings: Readings) -> (List<Int>, List<Str>) {
+  sizes = readings.map(reading => sieves[reading.0]).sorted()
+  drawn = readings.map(reading => reading.1)
+  (sizes, each(drawn.sorted(), drawn).map(at => amounts[at]))
+}
+
 // No split, or one that's on a sieve or between two.
 fn each_split() -> Diameter? {
   size = each("", "0.063", "0.25")
@@ -300,12 +307,10 @@ test "splitting the sand leaves the rest of the row, and its two shares total it
   readings: Readings,
   decimals: Decimals,
 ) {
-  sizes = readings.map(reading => sieves[reading.0]).sorted()
-  drawn = readings.map(reading => reading.1)
-  percents = each(drawn.sorted(), drawn).map(at => amounts[at])
+  (sizes, percents) = each_curve(readings)
   rows = List.filled_by(sizes.size, at => "A,{sizes[at]}e-3,{percents[at]}\n").join("")
   ends = each("", "A,0.0005,0\nA,9.5,100\n")
-  found = samples.read("sample,diameter_mm,percent_finer\n{rows}{ends}").samples
+  found = samples.read(input_header + rows + ends).samples
   scheme = usda()
   whole = Report.of(found, scheme, decimals)
   before = whole.text.lines()[1].split(',').list()
@@ -331,9 +336,7 @@ fn units_of(share: Str, fewest_decimals: Int) -> big.Integer {
 test "a sample gets the row that it would with its rows beyond 100% or 0% written out" (
   readings: Readings,
 ) {
-  sizes = readings.map(reading => sieves[reading.0]).sorted()
-  drawn = readings.map(reading => reading.1)
-  percents = each(drawn.sorted(), drawn).map(at => amounts[at])
+  (sizes, percents) = each_curve(readings)
   rows = List.filled_by(sizes.size, at => "A,{sizes[at]}e-3,{percents[at]}")
   last = sizes.size - 1
   var written_out = copy rows
@@ -356,9 +359,7 @@ test "a wide row of percent finer gets the row that its measurements would, one 
   readings: Readings,
   seed: u64,
 ) {
-  sizes = readings.map(reading => sieves[reading.0]).sorted()
-  drawn = readings.map(reading => reading.1)
-  percents = each(drawn.sorted(), drawn).map(at => amounts[at])
+  (sizes, percents) = each_curve(readings)
   var rows = List<Text>(), columns: List<(Text, Text)> = [("<3um", "")], rng = random.new(seed)
   for at, size in sizes {
     rows.push("A,{size}e-3,{percents[at]}")

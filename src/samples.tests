@@ -1,34 +1,26 @@
 import random
-import ./helpers { measurement }
-
-const header = "sample,diameter_mm,percent_finer\n"
-
-fn file_problem(text: Str) -> Text {
-  _ = read(text) catch e { return e.message }
-  "none"
-}
-
-fn row_problem(rows: Str) -> Text {
-  bad_row = read(header + rows).samples[0].first_bad_row else return "none"
-  "{bad_row}"
+import ./helpers {
+  file_problem, input_header, input_headings, measurement, row_in_a_cell, row_problem,
+  second_headings, typed_sheet,
 }
 
 test "rows are grouped by sample, wherever they are" {
-  expect read(header + "B,2,100\nA,2,90\n B ,0.05, 40 %\n").samples == [
+  expect read(input_header + "B,2,100\nA,2,90\n B ,0.05, 40 %\n").samples == [
     Sample { name: "B", measurements: [measurement("2:100"), measurement("0.05:40")] },
     Sample { name: "A", measurements: [measurement("2:90")] },
   ]
 }
 
 test "names are trimmed, but their case and their inner spaces matter" {
-  batch =
-    read(header + "A,2,1\na,2,2\n\u{a0}A\t,2,3\npit 1,2,4\npit1,2,5\npit  1,2,6\n1,2,7\n01,2,8\n")
+  batch = read(
+    input_header + "A,2,1\na,2,2\n\u{a0}A\t,2,3\npit 1,2,4\npit1,2,5\npit  1,2,6\n1,2,7\n01,2,8\n"
+  )
   expect batch.samples.map(sample => sample.name).join("|") == "A|a|pit 1|pit1|pit  1|1|01"
 }
 
 test "each name that differs only in the case of A to Z is paired once with the earliest" {
   names = ["aB", "x", "Ab", " Ab ", "X", "AB", "aB", "Ab", "é", "É", "a B", "[", "\{"]
-  expect read(header + names.map(name => "{name},2,100\n").join("")).warnings == [
+  expect read(input_header + names.map(name => "{name},2,100\n").join("")).warnings == [
     "samples aB and Ab differ only in case",
     "samples x and X differ only in case",
     "samples aB and AB differ only in case",
@@ -44,92 +36,95 @@ test "a spreadsheet's export is read" {
 
 test "a blank row is skipped, however many cells and spaces it has" {
   blank = each("", "  ", "\t", ",", ",,", " , , ", ",,,,", "\u{a0},,")
-  expect read(header + "A,2,100\n{blank}\nA,1,90\n{blank}") == read(header + "A,2,100\nA,1,90\n")
-  expect row_problem("{blank}\nA,,5") == "line 3: diameter_mm is blank"
+  expect read(input_header + "A,2,100\n{blank}\nA,1,90\n{blank}")
+    == read(input_header + "A,2,100\nA,1,90\n")
+  expect row_problem(read(input_header + "{blank}\nA,,5")) == "line 3: diameter_mm is blank"
 }
 
 test "any kind of space may come before a percent sign" {
   space = each(" ", "\u{a0}", "\u{202f}")
-  expect read(header + "A,2,90{space}%") == read(header + "A,2,90")
+  expect read(input_header + "A,2,90{space}%") == read(input_header + "A,2,90")
 }
 
 test "a sample keeps its first bad row" {
-  expect row_problem("A,2,100\nA,0,5\nA,x,5\n") == "line 3: a diameter of 0 mm isn't above 0"
-  expect row_problem("A,2,100.01") == "line 2: 100.01% isn't from 0 to 100"
-  expect row_problem("A,2,-1") == "line 2: -1% isn't from 0 to 100"
-  expect row_problem("A,2,") == "line 2: percent_finer is blank"
-  expect row_problem("A,<0.002,5") == "line 2: diameter_mm '<0.002' isn't a number"
+  expect row_problem(read(input_header + "A,2,100\nA,0,5\nA,x,5\n"))
+    == "line 3: a diameter of 0 mm isn't above 0"
+  expect row_problem(read(input_header + "A,2,100.01")) == "line 2: 100.01% isn't from 0 to 100"
+  expect row_problem(read(input_header + "A,2,-1")) == "line 2: -1% isn't from 0 to 100"
+  expect row_problem(read(input_header + "A,2,")) == "line 2: percent_finer is blank"
+  expect row_problem(read(input_header + "A,<0.002,5"))
+    == "line 2: diameter_mm '<0.002' isn't a number"
 }
 
 test "of two faults in a row, an unreadable number is named first, and then the diameter" {
-  expect row_problem("A,x,{each("y", "101")}") == "line 2: diameter_mm 'x' isn't a number"
-  expect row_problem("A,0,y") == "line 2: percent_finer 'y' isn't a number"
-  expect row_problem("A,0,101") == "line 2: a diameter of 0 mm isn't above 0"
+  expect row_problem(read(input_header + "A,x,{each("y", "101")}"))
+    == "line 2: diameter_mm 'x' isn't a number"
+  expect row_problem(read(input_header + "A,0,y")) == "line 2: percent_finer 'y' isn't a number"
+  expect row_problem(read(input_header + "A,0,101")) == "line 2: a diameter of 0 mm isn't above 0"
 }
 
 test "a row that can't be pinned on a sample spoils the file" {
-  expect file_problem(header + "A,2,100\n,0.05,40\n") == "line 3: the sample has no name"
-  expect file_problem(header + each("A,0,05,40\n", "A,0.05\n"))
+  expect file_problem(read, input_header + "A,2,100\n,0.05,40\n")
+    == "line 3: the sample has no name"
+  expect file_problem(read, input_header + each("A,0,05,40\n", "A,0.05\n"))
     == "line 2: a row has a different number of cells than the header"
 }
 
 test "a stray quote spoils the file, even in an unused column" {
-  expect file_problem("sample,diameter_mm,percent_finer,sieve\nA,9.5,100,3/8\"")
+  expect file_problem(read, "{input_headings},sieve\nA,9.5,100,3/8\"")
     == "line 2: an unquoted cell contains a quote"
 }
 
-const hidden_row =
-  "a quote may be hiding a row: a cell runs over a line's end and has a row's commas"
-
 test "a cell of several lines spoils the file once it has as many commas as the headings" {
   (notes, commas, line_end) = (each(1..4), each(0..8), each("\n", "\r\n", "\r"))
-  headings = "sample,diameter_mm,percent_finer" + ",note".repeat(notes)
+  headings = input_headings + ",note".repeat(notes)
   start = "{headings}\nA,2,100" + ",".repeat(notes)
-  expect file_problem(start + "\"wet{",".repeat(commas)}{line_end}\"")
-    == if commas >= headings.count(",") { "line 2: {hidden_row}" } else { "none" }
-  expect file_problem(start + "\"wet{",".repeat(commas)}\"") == "none"
+  expect file_problem(read, start + "\"wet{",".repeat(commas)}{line_end}\"")
+    == if commas >= headings.count(",") { "line 2: {row_in_a_cell}" } else { "none" }
+  expect file_problem(read, start + "\"wet{",".repeat(commas)}\"") == "none"
 }
 
 test "a hidden row is reported where its row begins, and before that row's other faults" {
-  headings = "sample,diameter_mm,percent_finer,site,note"
-  expect file_problem("{headings}\nA,1,90,,\"a\nb\"\n\nA,2,100,\"c\nd\",\"\nA,4,100,,\"")
-    == "line 5: {hidden_row}"
-  expect file_problem("{headings}\nA,1,90,\"\nA,2,100,,\"") == "line 2: {hidden_row}"
-  expect file_problem("\n{headings},\"\nA,2,100,,,\"") == "line 2: {hidden_row}"
+  headings = "{input_headings},site,note"
+  expect file_problem(read, "{headings}\nA,1,90,,\"a\nb\"\n\nA,2,100,\"c\nd\",\"\nA,4,100,,\"")
+    == "line 5: {row_in_a_cell}"
+  expect file_problem(read, "{headings}\nA,1,90,\"\nA,2,100,,\"") == "line 2: {row_in_a_cell}"
+  expect file_problem(read, "\n{headings},\"\nA,2,100,,,\"") == "line 2: {row_in_a_cell}"
 }
 
 test "notes of several lines are read unless two of the lines could be rows" {
-  headings = "site,sample,diameter_mm,percent_finer,note\n"
+  headings = "site,{input_headings},note\n"
   row = each(
     "\"a, b, c, d, e\",A,2,100,\"f, g, h, i, j\"",
     "\"north\nfield\",A,2,100,\"wet, dark,\nsticky\"",
     "\"a, b, c, d, e\",A,2,100,\"wet\nf, g, h, i\"",
   )
-  expect read(headings + row) == read(header + "A,2,100")
+  expect read(headings + row) == read(input_header + "A,2,100")
 }
 
 test "the three columns are required, but samples aren't" {
-  expect file_problem("") == "the first row has no column called sample"
-  expect file_problem("sample,diameter_um,percent_finer")
+  expect file_problem(read, "") == "the first row has no column called sample"
+  expect file_problem(read, "sample,diameter_um,percent_finer")
     == "the first row has no column called diameter_mm"
-  expect file_problem("sample,diameter_mm,percent_finer,Percent_Finer")
+  expect file_problem(read, "{input_headings},Percent_Finer")
     == "line 1: two columns have the same name"
-  expect read(each("", "\n", "\u{feff}\r\n") + header).samples.is_empty()
+  expect read(each("", "\n", "\u{feff}\r\n") + input_header).samples.is_empty()
 }
 
 test "a blank row above the headings is skipped too" {
   blank = each(",,", "  ", " , ,\r", "\u{feff},,,,")
-  expect read("{blank}\n{header}A,2,100\n") == read(header + "A,2,100\n")
-  expect file_problem("{blank}\n{header},2,100") == "line 3: the sample has no name"
+  expect read("{blank}\n{input_header}A,2,100\n") == read(input_header + "A,2,100\n")
+  expect file_problem(read, "{blank}\n{input_header},2,100") == "line 3: the sample has no name"
 }
 
 test "other columns are ignored, even if two have the same heading" {
   expect read("sample,diameter_mm,unit,percent_finer,Unit\nA,2,mm,100,%\n")
-    == read(header + "A,2,100\n")
+    == read(input_header + "A,2,100\n")
 }
 
 test "a heading is trimmed as any other cell is" {
-  expect read("sample\u{a0},diameter_mm,percent_finer\nA,2,100\n") == read(header + "A,2,100\n")
+  expect read("sample\u{a0},diameter_mm,percent_finer\nA,2,100\n")
+    == read(input_header + "A,2,100\n")
 }
 
 // The ways in which two sheets with the same measurements can differ.
@@ -200,15 +195,7 @@ table Mark | written: Str {
 
 type Width = Int where 3 <= it <= 8
 
-// The headings and three rows of one sample, with `width` columns in a random order.
-fn typed_sheet(width: Width, seed: u64) -> List<List<Text>> {
-  var order = List.filled_by(width, at => at), rng = random.new(seed)
-  rng.shuffle(edit order)
-  (header + "A,0.002,15\nA,0.05,70\nA,2,100").lines().map(line => {
-    cells = (line + ",note".repeat(width - 3)).split(',').list()
-    order.map(column => Text(cells[column]))
-  })
-}
+const one_sample = input_header + "A,0.002,15\nA,0.05,70\nA,2,100"
 
 fn expect_no_silent_loss(sheet: [List<Text>]) {
   batch = read(sheet.map(row => row.join(",")).join(each("\n", "\r\n", "\r"))) catch _ { return }
@@ -221,7 +208,7 @@ test "no row is lost unannounced, whatever quotes a column has" (
   marks: [Mark?; 4],
   seed: u64,
 ) {
-  var sheet = typed_sheet(width, seed)
+  var sheet = typed_sheet(one_sample, width, seed)
   column = each(0..width)
   for at, mark in marks {
     if mark is some(typed) { sheet[at][column] = typed.written }
@@ -235,7 +222,7 @@ test "no row is lost unannounced, whichever columns have ditto marks" (
   is_marked: [Bool; 8],
   seed: u64,
 ) {
-  var sheet = typed_sheet(width, seed)
+  var sheet = typed_sheet(one_sample, width, seed)
   first = each(0..4)
   for row in first..each(first + 1..=4) {
     for column in 0..width {
@@ -251,12 +238,13 @@ test "a second sheet spoils the file if it has a number's heading in a column of
   widths: [Width; 2],
   seeds: [u64; 2],
 ) {
-  (first, second) = (typed_sheet(widths[0], seeds[0]), typed_sheet(widths[1], seeds[1]))
+  (first, second) =
+    (typed_sheet(one_sample, widths[0], seeds[0]), typed_sheet(one_sample, widths[1], seeds[1]))
   shared_columns = List.filled_by(min(widths[0], widths[1]), at => [first[0][at], second[0][at]])
   is_seen = shared_columns.any(pair => pair.all(heading => heading is not "sample" | "note"))
   below = second.map(row => row.join(" ,")).join("\n")
   text = first.map(row => row.join(",") + "\n").join("")
     + each("", "\u{feff}")
     + each(below, below.upper_ascii())
-  expect (file_problem(text) == "line 5: this looks like a second row of headings") == is_seen
+  expect (file_problem(read, text) == "line 5: {second_headings}") == is_seen
 }

@@ -1,8 +1,6 @@
 import decimal
-import ./helpers { usda, usda_text }
+import ./helpers { cutoff_lines, usda, usda_text }
 import ./mixes { Mix }
-
-const cutoff_lines = "cutoff clay: 0.002\ncutoff silt: 0.05\ncutoff sand: 2\n"
 
 fn problem(text: Str) -> Text {
   _ = read(text) catch e { return e.message }

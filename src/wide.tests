@@ -1,15 +1,7 @@
 import random
 import unicode
-import ./helpers { measurement }
-
-fn file_problem(text: Str) -> Text {
-  _ = read(text) catch e { return e.message }
-  "none"
-}
-
-fn row_problem(text: Str) -> Text {
-  bad_row = read(text).samples[0].first_bad_row else return "none"
-  "{bad_row}"
+import ./helpers {
+  doubt, file_problem, input_header, measurement, row_problem, second_headings, typed_sheet,
 }
 
 test "each row is a sample, with a measurement for each cell that isn't empty" {
@@ -28,10 +20,11 @@ test "ranges from 0 are percent finer, and a repeated size keeps both its column
 
 test "the leftmost bad cell refuses its sample, with its line and heading" {
   start = "sample, Sand (<2 MM) ,<2um\n\n"
-  expect row_problem(start + "A,n/a,101") == "line 3: Sand (<2 MM) 'n/a' isn't a number"
-  expect row_problem(start + "A,100.01,n/a") == "line 3: Sand (<2 MM) '100.01' isn't from 0 to 100"
-  expect row_problem(start + "A,,-1%") == "line 3: <2um '-1%' isn't from 0 to 100"
-  expect row_problem(start + "A,100,%") == "line 3: <2um is blank"
+  expect row_problem(read(start + "A,n/a,101")) == "line 3: Sand (<2 MM) 'n/a' isn't a number"
+  expect row_problem(read(start + "A,100.01,n/a"))
+    == "line 3: Sand (<2 MM) '100.01' isn't from 0 to 100"
+  expect row_problem(read(start + "A,,-1%")) == "line 3: <2um '-1%' isn't from 0 to 100"
+  expect row_problem(read(start + "A,100,%")) == "line 3: <2um is blank"
 }
 
 test "each later spelling of a name is warned of once, and a repeat isn't" {
@@ -70,7 +63,7 @@ test "every column is either read or named as ignored, whatever its heading" (
   var all = drawn.map(heading => heading.written()) + ["sample", "<2um"], rng = random.new(seed)
   rng.shuffle(edit all)
   first_row = all.map(heading => "\"{heading.replace(`"`, `""`)}\"").join(",") + "\n"
-  if file_problem(first_row) != "none" { return }
+  if file_problem(read, first_row) != "none" { return }
 
   sheet = read(first_row + all.map(_ => "1").join(","))
   var unread = List<Text>()
@@ -83,10 +76,6 @@ test "every column is either read or named as ignored, whatever its heading" (
 
   expect sheet.warnings
     == if unread.is_empty() { [] } else { ["ignored columns: {unread.join(", ")}"] }
-}
-
-fn doubt(line: Int) -> Text {
-  "line {line} totals about 100%, so its cells may be fractions, not percent finer"
 }
 
 test "a doubt is about the filled cells, if all are sound, and follows the other warnings" {
@@ -132,18 +121,19 @@ test "a heading such as pH (<2 mm) is read as a size, with no warning" {
 }
 
 test "a sheet needs one column of names and a size heading, but no rows" {
-  expect file_problem(each("", "<2um,name")) == "the first row has no column called sample"
-  expect file_problem("sample,<2um,SAMPLE") == "line 1: two columns have the same name"
-  expect file_problem(each("sample", "sample,diameter_mm,percent_finer\nA,2,100"))
+  expect file_problem(read, each("", "<2um,name")) == "the first row has no column called sample"
+  expect file_problem(read, "sample,<2um,SAMPLE") == "line 1: two columns have the same name"
+  expect file_problem(read, each("sample", input_header + "A,2,100"))
     == "the first row has no size heading, such as <2 um or 2-63 um"
   expect read("sample,<2um,note,note,,").samples.is_empty()
 }
 
 test "a row that can't be pinned on a sample spoils the file" {
-  expect file_problem("sample,<2um\nA,1\n ,2") == "line 3: the sample has no name"
-  expect file_problem("sample,<2um\n" + each("A", "A,1,5"))
+  expect file_problem(read, "sample,<2um\nA,1\n ,2") == "line 3: the sample has no name"
+  expect file_problem(read, "sample,<2um\n" + each("A", "A,1,5"))
     == "line 2: a row has a different number of cells than the header"
-  expect file_problem("sample,<2um,sieve\nA,1,3/8\"") == "line 2: an unquoted cell contains a quote"
+  expect file_problem(read, "sample,<2um,sieve\nA,1,3/8\"")
+    == "line 2: an unquoted cell contains a quote"
 }
 
 table Cell | written: Str       | is_size: Bool {
@@ -174,7 +164,7 @@ test "a row of any length is taken for headings just when a size column holds a 
   }
 
   text = first_row.join(",") + "\n1,1,1,1\n" + cells.map(cell => cell.written).join(",")
-  expect (file_problem(text) == "line 3: this looks like a second row of headings") == is_seen
+  expect (file_problem(read, text) == "line 3: {second_headings}") == is_seen
 }
 
 test "a heading may have two lines" {
@@ -193,16 +183,18 @@ test "fractions are added up from fine to coarse, whatever their columns' order"
 }
 
 test "fractions that don't join spoil the file, and the headings beside the fault are quoted" {
-  expect file_problem("sample,>2mm,2-2000um") == "the fractions leave a gap below '2-2000um'"
-  expect file_problem("sample,>2mm") == "the fractions leave a gap below '>2mm'"
-  expect file_problem("sample,>2mm,2-1000um,<2um")
+  expect file_problem(read, "sample,>2mm,2-2000um") == "the fractions leave a gap below '2-2000um'"
+  expect file_problem(read, "sample,>2mm") == "the fractions leave a gap below '>2mm'"
+  expect file_problem(read, "sample,>2mm,2-1000um,<2um")
     == "the fractions '2-1000um' and '>2mm' leave a gap"
-  expect file_problem("sample,<2um,<50um,50-2000um") == "the fractions '<2um' and '<50um' overlap"
-  expect file_problem("sample,<2um,2-63um,50-2000um")
+  expect file_problem(read, "sample,<2um,<50um,50-2000um")
+    == "the fractions '<2um' and '<50um' overlap"
+  expect file_problem(read, "sample,<2um,2-63um,50-2000um")
     == "the fractions '2-63um' and '50-2000um' overlap"
-  expect file_problem("sample,<2um,2-50um,50-2um") == "the fractions '2-50um' and '50-2um' overlap"
-  expect file_problem("sample,<2mm,>2mm,>4mm") == "the fractions '>2mm' and '>4mm' overlap"
-  expect file_problem("sample,<2mm,>2mm,2-4mm") == "the fractions '>2mm' and '2-4mm' overlap"
+  expect file_problem(read, "sample,<2um,2-50um,50-2um")
+    == "the fractions '2-50um' and '50-2um' overlap"
+  expect file_problem(read, "sample,<2mm,>2mm,>4mm") == "the fractions '>2mm' and '>4mm' overlap"
+  expect file_problem(read, "sample,<2mm,>2mm,2-4mm") == "the fractions '>2mm' and '2-4mm' overlap"
 }
 
 // Size 4 stands for no upper size.
@@ -217,17 +209,17 @@ test "fractions are accepted just when they cover each size once, up to the larg
     ranges.map(range => if range.to == 4 { ">{range.from}mm" } else { "{range.from}-{range.to}mm" })
   largest = ranges.map(range => range.to).sorted()[ranges.size - 1]
   covers = List.filled_by(largest, size => ranges.count(range => range.from <= size < range.to))
-  expect (file_problem("sample," + written.join(",")) == "none")
+  expect (file_problem(read, "sample," + written.join(",")) == "none")
     == (ranges.all(range => range.from == 0) or covers.all(count => count == 1))
 }
 
 test "the leftmost empty or bad fraction is named, before any fault in the total" {
   start = "sample,>2mm,2-2000um,<2um\n"
-  expect row_problem(start + "A, ,x,5") == "line 2: no value for >2mm"
-  expect row_problem(start + "A,0,x,") == "line 2: 2-2000um 'x' isn't a number"
-  expect row_problem(start + "A,0,100.5,0") == "line 2: 2-2000um '100.5' isn't from 0 to 100"
-  expect row_problem(start + "A,0,5,-5") == "line 2: <2um '-5' isn't from 0 to 100"
-  expect row_problem(start + "A,0,5,5") == "line 2: the fractions total 10%"
+  expect row_problem(read(start + "A, ,x,5")) == "line 2: no value for >2mm"
+  expect row_problem(read(start + "A,0,x,")) == "line 2: 2-2000um 'x' isn't a number"
+  expect row_problem(read(start + "A,0,100.5,0")) == "line 2: 2-2000um '100.5' isn't from 0 to 100"
+  expect row_problem(read(start + "A,0,5,-5")) == "line 2: <2um '-5' isn't from 0 to 100"
+  expect row_problem(read(start + "A,0,5,5")) == "line 2: the fractions total 10%"
 }
 
 type Width = Int where 2 <= it <= 8
@@ -237,17 +229,14 @@ test "no row is lost unannounced, whichever columns have ditto marks" (
   is_marked: [Bool; 8],
   seed: u64,
 ) {
-  var order = List.filled_by(width, at => at), rng = random.new(seed)
-  rng.shuffle(edit order)
+  var typed = typed_sheet("sample,<2um\nA,10\nB,20\nC,30", width, seed)
   first = each(1..4)
-  last = each(first..4)
-  var text = ""
-  for row, start in ["sample,<2um", "A,10", "B,20", "C,30"] {
-    cells = (start + ",note".repeat(width - 2)).split(',').list()
-    typed = order.map(at => if first <= row <= last and is_marked[at] { "\"" } else { cells[at] })
-    text.add(typed.join(",") + "\n")
+  for row in first..=each(first..4) {
+    for column in 0..width {
+      if is_marked[column] { typed[row][column] = `"` }
+    }
   }
 
-  sheet = read(text) catch _ { return }
+  sheet = read(typed.map(row => row.join(",") + "\n").join("")) catch _ { return }
   expect sheet.samples.size == 3
 }
