@@ -5,11 +5,11 @@ import system
 import unicode
 import ./curves { Diameter }
 import ./interpolation { Cutoffs }
+import ./long
 import ./numbers { Number }
 import ./report { Report }
 import ./rounding { Decimals }
 import ./row_reader
-import ./samples
 import ./schemes
 import ./wide
 
@@ -76,7 +76,7 @@ fn run(options: Options) {
   sheet = (if options.wide {
     wide.read(text)
   } else {
-    samples.read(text)
+    long.read(text)
   }) catch row_reader.BadFile(e) {
     fail bad_file(file_name, e.message)
   }

@@ -2,12 +2,13 @@ import big
 import decimal
 import random
 import ./helpers { input_header, output_header, usda }
+import ./long
 import ./numbers { Number }
 import ./wide
 
 fn report_of(rows: [Text], split_at: Diameter? = none) -> Text {
   text = input_header + rows.join("\n")
-  Report.of(samples.read(text).samples, usda(), 1, split_at).text
+  Report.of(long.read(text).samples, usda(), 1, split_at).text
 }
 
 // Takes the size columns, each as its heading and its cell, and puts them in a random order.
@@ -310,7 +311,7 @@ test "splitting the sand leaves the rest of the row, and its two shares total it
   (sizes, percents) = each_curve(readings)
   rows = List.filled_by(sizes.size, at => "A,{sizes[at]}e-3,{percents[at]}\n").join("")
   ends = each("", "A,0.0005,0\nA,9.5,100\n")
-  found = samples.read(input_header + rows + ends).samples
+  found = long.read(input_header + rows + ends).samples
   scheme = usda()
   whole = Report.of(found, scheme, decimals)
   before = whole.text.lines()[1].split(',').list()

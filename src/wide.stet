@@ -5,6 +5,7 @@ import ./headings { SizeRange }
 import ./numbers { Number }
 import ./row_reader { BadFile, RowReader }
 import ./samples { BadRow, Sample, Sheet }
+import ./warnings
 
 data SizeColumn { position: Size, heading: Text, range: SizeRange }
 type Kind = percent_finer | fractions
@@ -34,10 +35,10 @@ pub fn read(text: Str) -> Sheet {
     found.push(sample)
   }
 
-  var warnings = List<Text>()
-  if not ignored.is_empty() { warnings.push("ignored columns: {ignored.join(", ")}") }
+  var listed = List<Text>()
+  if not ignored.is_empty() { listed.push("ignored columns: {ignored.join(", ")}") }
   names = Set.of(found.map(sample => sample.name))
-  Sheet { samples: found, warnings: warnings + samples.case_warnings(names.keys()) + doubts }
+  Sheet { samples: found, warnings: listed + warnings.about_names(names.keys()) + doubts }
 }
 
 // From left to right, along with what to call each column that's ignored.
