@@ -1,7 +1,8 @@
 // Reads a CSV file that has a row for each measurement, and groups the rows by sample.
-import ./curves { Diameter, Measurement, Percent }
+import ./curves { Diameter, Measurement }
+import ./numbers { Number }
 import ./row_reader { RowReader }
-import ./samples { BadRow, Sample, Sheet }
+import ./samples { BadRow, NotPercent, Sample, Sheet }
 import ./warnings
 
 const diameter_heading = "diameter_mm"
@@ -33,9 +34,14 @@ fn is_number_heading(cell: Str) -> Bool {
 fn read_measurement(reader: RowReader, diameter_column: Size, finer_column: Size) -> Measurement {
   line = reader.line()
   size = samples.read_number(reader.cell(diameter_column), diameter_heading, line)
-  percent = samples.read_percent(reader.cell(finer_column), finer_heading, line)
-  diameter = Diameter.of(size)
-    else fail BadRow { line, problem: "a diameter of {size} mm isn't above 0" }
-  finer = Percent.of(percent) else fail BadRow { line, problem: "{percent}% isn't from 0 to 100" }
-  Measurement { diameter, finer }
+  finer = samples.read_percent(reader.cell(finer_column), finer_heading, line) catch NotPercent(e) {
+    _ = diameter_of(size, line)  // If both numbers are out of range, the diameter is the reason.
+    fail BadRow { line, problem: "{e.number}% isn't from 0 to 100" }
+  }
+
+  Measurement { diameter: diameter_of(size, line), finer }
+}
+
+fn diameter_of(size: Number, line: Int) -> Diameter {
+  Diameter.of(size) else fail BadRow { line, problem: "a diameter of {size} mm isn't above 0" }
 }

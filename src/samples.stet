@@ -1,6 +1,6 @@
 // What both layouts of a sheet are read into, and how both read a cell's number.
 import unicode
-import ./curves { Measurement, WholeAmount }
+import ./curves { Measurement, Percent, WholeAmount }
 import ./numbers { Number }
 
 // A sample with a bad row is refused whole, since leaving the row out could change its class.
@@ -27,6 +27,10 @@ pub fn read_number(text: Str, heading: Str, line: Int) -> Number {
   }
 }
 
-pub fn read_percent(text: Str, heading: Str, line: Int) -> Number {
-  read_number(unicode.trim(text.trim_suffix("%")), heading, line)
+// Each layout words this in its own way.
+pub data NotPercent { number: Number }
+
+pub fn read_percent(text: Str, heading: Str, line: Int) -> Percent {
+  number = read_number(unicode.trim(text.trim_suffix("%")), heading, line)
+  Percent.of(number) else fail NotPercent { number }
 }

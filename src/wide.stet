@@ -4,7 +4,7 @@ import ./fractions { Fraction }
 import ./headings { SizeRange }
 import ./numbers { Number }
 import ./row_reader { BadFile, RowReader }
-import ./samples { BadRow, Sample, Sheet }
+import ./samples { BadRow, NotPercent, Sample, Sheet }
 import ./warnings
 
 data SizeColumn { position: Size, heading: Text, range: SizeRange }
@@ -116,7 +116,7 @@ fn read_fractions(name: Str, reader: RowReader, columns: [SizeColumn]) -> Sample
 fn read_cell(reader: RowReader, column: SizeColumn) -> Percent? {
   (text, line) = (reader.cell(column.position), reader.line())
   if text.is_empty() { return none }
-  percent = samples.read_percent(text, column.heading, line)
-  Percent.of(percent)
-    else fail BadRow { line, problem: "{column.heading} '{text}' isn't from 0 to 100" }
+  samples.read_percent(text, column.heading, line) catch NotPercent(_) {
+    fail BadRow { line, problem: "{column.heading} '{text}' isn't from 0 to 100" }
+  }
 }
