@@ -68,16 +68,7 @@ pub fn add_up(fractions: [Fraction], oversize: Percent) -> RunningTotals {
   RunningTotals { measurements, whole: Number { units: units + oversize.units } }
 }
 
-// Whether a row of percent finer may really be fractions, each headed by its upper size. A curve
-// that reaches 100% isn't doubted, since a clean sand's totals about 100 too.
-pub fn may_be_fractions(points: [Measurement]) -> Bool {
-  if points.any(point => point.finer == numbers.hundred) { return false }
-  var total = Integer.from_int(0)
-  for point in points { total = total.add(Integer.from_i128(point.finer.units)) }
-  is_near_hundred(total)
-}
-
 // Labs round their figures.
-fn is_near_hundred(total: Integer) -> Bool {
+pub fn is_near_hundred(total: Integer) -> Bool {
   total.to_i128() is some(units) and 99 * numbers.one.units <= units <= 101 * numbers.one.units
 }

@@ -13,54 +13,44 @@ type Kind = percent_finer | fractions
 pub fn read(text: Str) -> Sheet {
   var reader = RowReader(text), found = List<Sample>(), doubts = List<Text>()
   name_column = reader.column("sample")
-  (columns, ignored) = size_columns(reader.headings, name_column)
+  columns = size_columns(reader.headings)
   kind = kind_of(columns)
   positions = columns.map(column => column.position)
   while reader.next(positions, headings.is_size) {
     name = reader.sample_name(name_column)
-    sample = match kind {
-      :percent_finer => read_percent_finer(name, reader, columns)
-      :fractions => read_fractions(name, reader, columns)
-    } catch bad_row {
-      Sample { name, first_bad_row: bad_row }
+    sample = read_sample(name, reader, kind, columns) catch bad_row {
+      found.push(Sample { name, first_bad_row: bad_row })
+      continue
     }
 
-    // A row with a bad cell has no measurements, so it isn't doubted.
-    if kind is :percent_finer and fractions.may_be_fractions(sample.measurements) {
-      doubts.push(
-        "line {reader.line()} totals about 100%, so its cells may be fractions, not percent finer"
-      )
+    if kind is :percent_finer {
+      doubts += warnings.about_total(reader.line(), sample.measurements)
     }
 
     found.push(sample)
   }
 
-  var listed = List<Text>()
-  if not ignored.is_empty() { listed.push("ignored columns: {ignored.join(", ")}") }
-  names = Set.of(found.map(sample => sample.name))
-  Sheet { samples: found, warnings: listed + warnings.about_names(names.keys()) + doubts }
+  ignored = warnings.about_columns(reader.headings, Set.of(positions + [name_column]))
+  similar = warnings.about_names(Set.of(found.map(sample => sample.name)).keys())
+  Sheet { samples: found, warnings: ignored + similar + doubts }
 }
 
-// From left to right, along with what to call each column that's ignored.
-fn size_columns(all_headings: [Text], name_column: Size) -> (List<SizeColumn>, List<Text>) {
-  var columns = List<SizeColumn>(), ignored = List<Text>()
+// From left to right.
+fn size_columns(all_headings: [Text]) -> List<SizeColumn> {
+  var columns = List<SizeColumn>()
   for position, heading in all_headings {
     sizes = headings.read(heading) catch e {
       fail BadFile { message: "the heading '{heading}' {e.message}" }
     }
 
-    if sizes is some(range) {
-      columns.push(SizeColumn { position, heading, range })
-    } else if position != name_column {
-      ignored.push(if heading.is_empty() { "column {position + 1}" } else { "'{heading}'" })
-    }
+    if sizes is some(range) { columns.push(SizeColumn { position, heading, range }) }
   }
 
   if columns.is_empty() {
     fail BadFile { message: "the first row has no size heading, such as <2 um or 2-63 um" }
   }
 
-  (columns, ignored)
+  columns
 }
 
 // Fractions have to join end to end, or their running totals wouldn't be percent finer.
@@ -81,6 +71,13 @@ fn kind_of(columns: [SizeColumn]) -> Kind {
   }
 
   :fractions
+}
+
+fn read_sample(name: Str, reader: RowReader, kind: Kind, columns: [SizeColumn]) -> Sample {
+  match kind {
+    :percent_finer => read_percent_finer(name, reader, columns)
+    :fractions => read_fractions(name, reader, columns)
+  }
 }
 
 fn read_percent_finer(name: Str, reader: RowReader, columns: [SizeColumn]) -> Sample {
