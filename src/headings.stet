@@ -1,11 +1,17 @@
 // Reads the size headings of a wide sheet, such as `Silt (2-63 µm)`.
 import scan
 import unicode
+import ./curves { Diameter }
 import ./numbers { Number }
 
 // In millimeters. A `<` heading is from 0, and a `>` heading has no upper size.
 pub data SizeRange { from: Number, to: Number? }
   where if to is some(upper) { 0 <= from.units < upper.units } else { from.units > 0 }
+
+// The size in a `<` heading, or in a range from 0, which means the same. Any other has none.
+pub fn SizeRange.less_than(self) -> Diameter? {
+  if @from.units == 0 { @to } else { none }
+}
 
 pub table BadHeading | message: Str {
   malformed          | "isn't a size above 0 in a form such as <2 um, 2-63 um or >2 mm"

@@ -8,7 +8,12 @@ import ./samples { BadRow, NotPercent, Sample, Sheet }
 import ./warnings
 
 data SizeColumn { position: Size, heading: Text, range: SizeRange }
-type Kind = percent_finer | fractions
+
+// A column of percent finer, and the size that its `<` heading gives.
+data Sieve { column: SizeColumn, diameter: Diameter }
+
+// What a sheet's cells hold. Either list is from left to right.
+type Kind = percent_finer(List<Sieve>) | fractions(List<SizeColumn>)
 
 pub fn read(text: Str) -> Sheet {
   var reader = RowReader(text), found = List<Sample>(), doubts = List<Text>()
@@ -18,12 +23,12 @@ pub fn read(text: Str) -> Sheet {
   positions = columns.map(column => column.position)
   while reader.next(positions, headings.is_size) {
     name = reader.sample_name(name_column)
-    sample = read_sample(name, reader, kind, columns) catch bad_row {
+    sample = read_sample(name, reader, kind) catch bad_row {
       found.push(Sample { name, first_bad_row: bad_row })
       continue
     }
 
-    if kind is :percent_finer {
+    if kind is :percent_finer(_) {
       doubts += warnings.about_total(reader.line(), sample.measurements)
     }
 
@@ -53,12 +58,17 @@ fn size_columns(all_headings: [Text]) -> List<SizeColumn> {
   columns
 }
 
-// Fractions have to join end to end, or their running totals wouldn't be percent finer.
 fn kind_of(columns: [SizeColumn]) -> Kind {
-  if columns.all(column => column.range.from.units == 0) { return :percent_finer }
+  sieves = columns.filter_map(column => Sieve { column, diameter: try column.range.less_than() })
+  if sieves.size == columns.size { return :percent_finer(sieves) }
+  check_that_fractions_join(columns)
+  :fractions(columns)
+}
 
+// They have to join end to end, or their running totals wouldn't be percent finer.
+fn check_that_fractions_join(columns: [SizeColumn]) {
   in_order = columns.sorted_by(column => column.range.from.units)
-  if in_order[0].range.from.units != 0 {
+  if in_order[0].range.less_than() is none {
     fail BadFile { message: "the fractions leave a gap below '{in_order[0].heading}'" }
   }
 
@@ -69,23 +79,20 @@ fn kind_of(columns: [SizeColumn]) -> Kind {
     fault = if is_gap { "leave a gap" } else { "overlap" }
     fail BadFile { message: "the fractions '{finer.heading}' and '{coarser.heading}' {fault}" }
   }
-
-  :fractions
 }
 
-fn read_sample(name: Str, reader: RowReader, kind: Kind, columns: [SizeColumn]) -> Sample {
+fn read_sample(name: Str, reader: RowReader, kind: Kind) -> Sample {
   match kind {
-    :percent_finer => read_percent_finer(name, reader, columns)
-    :fractions => read_fractions(name, reader, columns)
+    :percent_finer(sieves) => read_percent_finer(name, reader, sieves)
+    :fractions(columns) => read_fractions(name, reader, columns)
   }
 }
 
-fn read_percent_finer(name: Str, reader: RowReader, columns: [SizeColumn]) -> Sample {
+fn read_percent_finer(name: Str, reader: RowReader, sieves: [Sieve]) -> Sample {
   var measurements = List<Measurement>()
-  for column in columns {
-    if read_cell(reader, column) is some(finer) {
-      diameter: Diameter = column.range.to else panic("every heading is a size to be below")
-      measurements.push(Measurement { diameter, finer })
+  for sieve in sieves {
+    if read_cell(reader, sieve.column) is some(finer) {
+      measurements.push(Measurement { diameter: sieve.diameter, finer })
     }
   }
 
