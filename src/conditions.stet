@@ -1,12 +1,9 @@
 // Reads a class's conditions, such as `7 <= clay < 20, silt + 2 * clay >= 30`.
 import big { Integer }
 import scan { Scanner }
+import ./characters { digits, digits_and_point, letters }
 import ./numbers { Number }
 import ./regions { Bound }
-
-const digits = ascii_set("0123456789")
-const digits_and_point = ascii_set("0123456789.")
-const letters = ascii_set_where(c => c is 'a'..='z' | 'A'..='Z')
 
 type Share = sand | silt | clay
 
