@@ -14,13 +14,6 @@ import ./tables { Texture }
 
 pub data Report { text: Text, refused: Size }
 
-spec fn is_valid(sample: Sample, cutoffs: Cutoffs) -> Bool {
-  sample.first_bad_row is none
-    and curves.is_consistent(sample.measurements)
-    and interpolation.spans(sample.measurements, sample.whole, cutoffs)
-    and not interpolation.is_all_gravel(sample.measurements, cutoffs)
-}
-
 // With `split_at`, the sand is shown as two shares, above and below that size.
 pub fn Report.of(
   samples: [Sample],
@@ -30,66 +23,93 @@ pub fn Report.of(
 ) -> Report {
   claim result.refused == samples.count(sample => not is_valid(sample, scheme.cutoffs))
 
-  sands: List<Text> = if split_at is none { ["sand"] } else { ["coarser_sand", "finer_sand"] }
+  headings = Row.headings(is_split: split_at is not none)
   var writer = csv.Writer.for_people(',', line_ending: :lf), refused = 0
-  write_row(edit writer, ["sample"] + sands + ["silt", "clay", "class", "refusal"])
+  write_row(edit writer, headings)
   for sample in samples {
     row = row_of(sample, scheme, decimals, split_at) catch reason {
-      write_row(edit writer, [sample.name] + List.filled(sands.size, "") + ["", "", "", "{reason}"])
       refused += 1
-      continue
+      Row { sample: sample.name, sands: headings.sands.map(_ => ""), refusal: "{reason}" }
     }
 
-    write_row(edit writer, [sample.name] + row.sands + [row.silt, row.clay, row.class, ""])
+    write_row(edit writer, row)
   }
 
   Report { text: writer.take_text(), refused }
 }
 
-// What's printed for a sample that gets a class.
-data Row { sands: List<Text>, silt: Text, clay: Text, class: Text }
+// One line of the output: the headings, a result or a refusal.
+data Row {
+  sample: Text,
+  sands: List<Text>,  // one share, or two if the sand is split
+  silt: Text = "",
+  clay: Text = "",
+  class: Text = "",
+  refusal: Text = "",
+}
+
+fn Row.headings(is_split: Bool) -> Row {
+  sands: List<Text> = if is_split { ["coarser_sand", "finer_sand"] } else { ["sand"] }
+  Row { sample: "sample", sands, silt: "silt", clay: "clay", class: "class", refusal: "refusal" }
+}
+
+fn write_row(edit writer: csv.Writer, take row: Row) {
+  cells = [row.sample] + row.sands + [row.silt, row.clay, row.class, row.refusal]
+
+  // Names come from other people's files, and mustn't be able to control the terminal.
+  writer.write_row(cells.map(cell => printf.replace_control_chars(cell)))
+}
 
 fn row_of(sample: Sample, scheme: Scheme, decimals: Decimals, split_at: Diameter?) -> Row {
   // Whatever the split, it changes neither the verdict nor the silt, the clay or the class.
   claim succeeds == is_valid(sample, scheme.cutoffs)
   claim if succeeds {
-    unsplit = classify(sample, scheme, decimals)
+    unsplit = classify(sample, scheme, decimals).texture
     texts = unsplit.shares.texts()
     result.silt == texts[1] and result.clay == texts[2] and result.class == unsplit.class
   }
 
-  texture = classify(sample, scheme, decimals)
+  Classified { curve, texture } = classify(sample, scheme, decimals)
   [sand, silt, clay] = texture.shares.texts()
-  size = split_at else return Row { sands: [sand], silt, clay, class: texture.class }
-  curve = Curve.of(sample.measurements, sample.whole)
-  split = sand_split.split_sand(curve, scheme.cutoffs, size)
-  proof rounding.any_split_can_be_shown(
-    texture.shares,
-    interpolation.mix_of(curve, scheme.cutoffs),
-    decimals,
-    split,
-  )
-  [coarser, finer] = texture.shares.split_texts(split)
-  Row { sands: [coarser, finer], silt, clay, class: texture.class }
+  sands: List<Text> = if split_at is some(size) {
+    split = sand_split.split_sand(curve, scheme.cutoffs, size)
+    spec mix = interpolation.mix_of(curve, scheme.cutoffs)
+    proof rounding.any_split_can_be_shown(texture.shares, mix, decimals, split)
+    [coarser, finer] = texture.shares.split_texts(split)
+    [coarser, finer]
+  } else {
+    [sand]
+  }
+
+  Row { sample: sample.name, sands, silt, clay, class: texture.class }
 }
 
-fn classify(sample: Sample, scheme: Scheme, decimals: Decimals) -> Texture {
+// A sample's texture, and the curve that it was read from.
+data Classified { curve: Curve, texture: Texture }
+
+fn classify(sample: Sample, scheme: Scheme, decimals: Decimals) -> Classified {
   claim succeeds == is_valid(sample, scheme.cutoffs)
   claim if succeeds {
     mix = interpolation.mix_of(Curve.of(sample.measurements, sample.whole), scheme.cutoffs)
+    texture = result.texture
     interpolation.agrees_with(mix, sample.measurements, scheme.cutoffs)
-      and result.shares.show(mix, decimals)
-      and result.shares == rounding.round(mix, scheme.classes.regions, decimals)
-      and class_at(scheme.classes.regions, mix) == result.class
-      and class_at(scheme.classes.regions, result.shares.mix) == result.class
+      and texture.shares.show(mix, decimals)
+      and texture.shares == rounding.round(mix, scheme.classes.regions, decimals)
+      and class_at(scheme.classes.regions, mix) == texture.class
+      and class_at(scheme.classes.regions, texture.shares.mix) == texture.class
   }
 
+  claim if succeeds { result.curve == Curve.of(sample.measurements, sample.whole) }
+
   if sample.first_bad_row is some(bad_row) { fail bad_row }
-  mix = interpolation.mix_of(Curve.of(sample.measurements, sample.whole), scheme.cutoffs)
-  scheme.classes.classify(mix, decimals)
+  curve = Curve.of(sample.measurements, sample.whole)
+  mix = interpolation.mix_of(curve, scheme.cutoffs)
+  Classified { curve, texture: scheme.classes.classify(mix, decimals) }
 }
 
-// Names come from other people's files, and mustn't be able to control the terminal.
-fn write_row(edit writer: csv.Writer, cells: [Text]) {
-  writer.write_row(cells.map(cell => printf.replace_control_chars(cell)))
+spec fn is_valid(sample: Sample, cutoffs: Cutoffs) -> Bool {
+  sample.first_bad_row is none
+    and curves.is_consistent(sample.measurements)
+    and interpolation.spans(sample.measurements, sample.whole, cutoffs)
+    and not interpolation.is_all_gravel(sample.measurements, cutoffs)
 }

@@ -163,7 +163,7 @@ test "shares are right to 50 places, even between the closest diameters" {
   }
 
   sample = Sample { name: "A", measurements: helpers.curve("{stem}2:0 {stem}9:100").points }
-  expect classify(sample, Scheme { ..usda(), cutoffs }, 50).shares.texts() == [
+  expect classify(sample, Scheme { ..usda(), cutoffs }, 50).texture.shares.texts() == [
     "49.99999999999999999999999999999999999925000000000000",
     "33.33333333333333333333333333333333333366666666666667",
     "16.66666666666666666666666666666666666708333333333333",

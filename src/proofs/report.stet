@@ -13,7 +13,7 @@ pub proof fn only_the_measurements_matter(
 
   claim if classify(a, scheme, decimals) returns one
       and classify(b, scheme, decimals) returns other {
-    one == other
+    one.texture == other.texture
   }
 
   curves.order_is_ignored(a.measurements, b.measurements, a.whole)
@@ -35,7 +35,7 @@ pub proof fn implied_rows_change_nothing(
   claim is_valid(full, scheme.cutoffs) == is_valid(short, scheme.cutoffs)
   claim if classify(full, scheme, decimals) returns one
       and classify(short, scheme, decimals) returns other {
-    one == other
+    one.texture == other.texture
   }
 
   interpolation.implied_rows_keep_the_verdict(
@@ -56,7 +56,7 @@ pub proof fn only_the_percentages_matter(a: Sample, b: Sample, scheme: Scheme, d
   claim is_valid(a, scheme.cutoffs) == is_valid(b, scheme.cutoffs)
   claim if classify(a, scheme, decimals) returns one
       and classify(b, scheme, decimals) returns other {
-    one.class == other.class
+    one.texture.class == other.texture.class
   }
 
   curves.scaling_keeps_consistency(a.measurements, a.whole, b.measurements, b.whole)
