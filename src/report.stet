@@ -5,6 +5,7 @@ import csv
 import printf
 import ./curves { Curve, Diameter }
 import ./interpolation { Cutoffs }
+import ./mixes { Mix }
 import ./regions { class_at }
 import ./rounding { Decimals }
 import ./samples { Sample }

@@ -68,7 +68,23 @@ pub proof fn only_the_percentages_matter(a: Sample, b: Sample, scheme: Scheme, d
     interpolation.scaling_keeps_the_shares(one, other, scheme.cutoffs)
     if interpolation.mix_of(one, scheme.cutoffs) returns first
         and interpolation.mix_of(other, scheme.cutoffs) returns second {
-      regions.only_the_shares_matter(scheme.classes.regions, first, second)
+      scaled_mixes_share_a_region(scheme, first, a.whole, second, b.whole)
     }
   }
+}
+
+// On its own, this arithmetic needs no long search.
+proof fn scaled_mixes_share_a_region(
+  scheme: Scheme,
+  a: Mix,
+  a_whole: curves.WholeAmount,
+  b: Mix,
+  b_whole: curves.WholeAmount,
+) {
+  require interpolation.is_scaled(a, a_whole, b, b_whole)
+
+  claim regions.find_region(scheme.classes.regions, a)
+    == regions.find_region(scheme.classes.regions, b)
+
+  regions.only_the_shares_matter(scheme.classes.regions, a, b)
 }
