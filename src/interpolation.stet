@@ -1,11 +1,12 @@
 // Turns a grading curve into shares of sand, silt and clay.
 part proofs/interpolation, proofs/implied_rows, proofs/scaling
 
+import big { Integer }
 import ./curves { Bracket, Curve, Diameter, Measurement, WholeAmount }
 import ./logarithms { Scale }
 import ./mixes { Mix }
 import ./numbers { Number }
-import ./quotients { Quotient, blend, is_between, is_quotient, over_one_denominator }
+import ./quotients { Quotient, is_between, is_quotient, on_line, over_one_denominator }
 
 // The largest diameter of each kind of particle. Anything larger than sand is gravel.
 pub data Cutoffs { clay: Diameter, silt: Diameter, sand: Diameter }
@@ -38,12 +39,13 @@ pub fn finer_than(cutoff: Diameter, bracket: Bracket, scale: Scale) -> Quotient 
     risen * (along + rest) == rise * along
   }
 
-  low = Quotient.of(bracket.below.finer.units)
-  if bracket.below.finer == bracket.above.finer { return low }
+  low = Integer.from_i128(bracket.below.finer.units)
+  high = Integer.from_i128(bracket.above.finer.units)
+  if low == high { return Quotient { top: low, bottom: Integer.from_int(1) } }
 
   from_low = scale.distance(bracket.below.diameter.units, cutoff.units)
   to_high = scale.distance(cutoff.units, bracket.above.diameter.units)
-  blend(low, Quotient.of(bracket.above.finer.units), from_low, to_high)
+  on_line(low, high, from_low, to_high)
 }
 
 // The shares of the soil without its gravel.

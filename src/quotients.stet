@@ -6,27 +6,20 @@ import big { Integer }
 // It isn't reduced, so equal amounts may have different tops and bottoms.
 pub data Quotient { top: Integer, bottom: Integer } where bottom.sign() > 0
 
-pub fn Quotient.of(whole: i128) -> Quotient {
-  Quotient { top: Integer.from_i128(whole), bottom: Integer.from_int(1) }
+// The amount on the straight line from `low` to `high`, at these distances from its two ends.
+pub fn on_line(low: Integer, high: Integer, from_low: Integer, to_high: Integer) -> Quotient {
+  Quotient { top: low.mul(to_high).add(high.mul(from_low)), bottom: from_low.add(to_high) }
 }
 
-// The amount on the straight line from `low` to `high`, at these distances from its two ends.
+// As `on_line`, for ends that are quotients themselves.
 pub fn blend(low: Quotient, high: Quotient, from_low: Integer, to_high: Integer) -> Quotient {
   proved require from_low.value() >= 0 and to_high.value() >= 0
 
   claim if is_at_most(low, high) { is_at_most(low, result) and is_at_most(result, high) }
 
-  // Between two whole numbers, it's their plain weighted mean.
-  claim if low.bottom.value() == 1 and high.bottom.value() == 1 {
-    result.top.value() == low.top.value() * to_high.value() + high.top.value() * from_low.value()
-      and result.bottom.value() == from_low.value() + to_high.value()
-  }
-
-  middle = Quotient {
-    top: low.top.mul(high.bottom).mul(to_high).add(high.top.mul(low.bottom).mul(from_low)),
-    bottom: low.bottom.mul(high.bottom).mul(from_low.add(to_high)),
-  }
-
+  Quotient { top, bottom } =
+    on_line(low.top.mul(high.bottom), high.top.mul(low.bottom), from_low, to_high)
+  middle = Quotient { top, bottom: low.bottom.mul(high.bottom).mul(bottom) }
   proof mean_is_between(low, middle, high, from_low.value(), to_high.value())
   middle
 }
