@@ -57,16 +57,6 @@ fn split_between(silt: Quotient, middle: Quotient, sand: Quotient) -> SandSplit 
   claim is_quotient(total - result.coarser.value() - result.finer.value(), total, silt, sand)
 
   (up_to_silt, up_to_size, up_to_sand) = over_one_denominator(silt, middle, sand)
-  proof mul_monotonic(
-    silt.top.value() * middle.bottom.value(),
-    middle.top.value() * silt.bottom.value(),
-    sand.bottom.value(),
-  )
-  proof mul_monotonic(
-    middle.top.value() * sand.bottom.value(),
-    sand.top.value() * middle.bottom.value(),
-    silt.bottom.value(),
-  )
   SandSplit(up_to_sand.sub(up_to_size), up_to_size.sub(up_to_silt), up_to_sand)
 }
 
