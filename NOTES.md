@@ -28,8 +28,8 @@ None.
 ### Rows and cells
 - Headings may be in any case and order. Only the three that are used mustn't be repeated, or with
   `--wide` only `sample`.
-- Names and other cells are trimmed, so one of only spaces is empty. A row of only spaces and commas
-  is skipped, wherever it is.
+- Headings, names and other cells are trimmed, so one of only spaces is empty. A row of only spaces
+  and commas is skipped, wherever it is.
 - A percentage may end in `%`, but a cell of only `%` is unreadable, even in a wide sheet. Decimal
   commas aren't read.
 - A diameter may be repeated within a sample only with the same percentage. That includes two

@@ -204,9 +204,9 @@ internal error.
 - The amount at each cutoff is on the straight line between the nearest measurements, or is the 100%
   or 0% at which the curve ended. The shares are those amounts' exact proportions without gravel,
   and never contradict a measurement.
-- A sample's name, the order of its rows, and writing out its rows beyond 100% or 0% change neither
-  its shares nor its class. The same percentages of a different total give the same class and
-  unrounded shares.
+- Neither a sample's name nor the order of its rows changes its shares or its class. Writing out its
+  rows beyond 100% or 0% changes neither those nor whether it's refused. Two samples with the same
+  percentages of different totals are both refused, or get the same class and unrounded shares.
 - A row of fractions passes the check on its total exactly when that's from 99 to 101, with or
   without the `>` column. They're added up exactly, and once they're in order of size, their running
   totals can't contradict each other.
